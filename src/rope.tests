@@ -1,3 +1,6 @@
+import random
+import ./grid { columns, rows }
+import ./real_rope { Route, measure }
 import ./walks { at, steps }
 
 const stake = Square { x: 1, y: 3 }
@@ -74,4 +77,54 @@ test "circling the stake winds nothing" { expect after("DLLUURRD".repeat(3), [])
 test "the stake catches a rope that comes back past it" {
   rope = after("URRRDDLLLLLUU", [at(4, 3)])
   expect rope.contacts == [clockwise(at(4, 3)), clockwise(stake)]
+}
+
+// Wanders at random, checking each step against a real rope, and then walks all the way back.
+fn wander_and_return(other_posts: [Square], seed: u64) {
+  var rng = random.new(seed), ropes = [after("", [])] + List<Rope>()
+  posts = other_posts.filter(post => post != stake and post != ropes[0].goat) + [stake]
+  var route = Route.new(stake, posts), direction = Direction.right
+  route.walk_to(ropes[0].goat)
+  for _ in 0..150 {
+    // Keeping on in one direction for a while gets her around more posts.
+    if rng.below(2) == 0 { direction = Direction.all[rng.below(4)] }
+    rope = ropes[ropes.size - 1]
+    next = rope.goat.neighbor(direction) else continue
+    if posts.has(next) { continue }
+
+    pulled = rope.pulled_to(next, posts)
+    route.walk_to(next)
+    expect route.is_followed_by(pulled)
+    expect (F64(pulled.length()) / F64(one_square) - measure(pulled)).abs() < 0.0001
+    ropes.push(pulled)
+  }
+
+  var returning = ropes[ropes.size - 1]
+  for earlier in reverse ropes[..ropes.size - 1] {
+    returning = returning.pulled_to(earlier.goat, posts)
+    expect returning == earlier
+  }
+}
+
+test "among any posts, the rope lies as a real one would" (posts: List<Square>, seed: u64) {
+  wander_and_return(Set.of(posts).keys(), seed)
+}
+
+test "in an orchard, where posts line up every way, it does too" (seed: u64) {
+  var posts = List<Square>()
+  for x in 1..columns by 2 {
+    for y in 1..rows by 2 { posts.push(at(x, y)) }
+  }
+
+  wander_and_return(posts, seed)
+}
+
+test "the check against a real rope refuses wrong ropes" {
+  posts = [at(4, 3), stake]
+  var route = Route.new(stake, posts)
+  for square in [at(2, 2), at(6, 2), at(6, 3)] { route.walk_to(square) }
+  expect route.is_followed_by(Rope { stake, contacts: [clockwise(at(4, 3))], goat: at(6, 3) })
+
+  wrong: List<Contact> = each([], [counter(at(4, 3))], [clockwise(at(4, 3), coils: 1)])
+  expect not route.is_followed_by(Rope { stake, contacts: wrong, goat: at(6, 3) })
 }
