@@ -1,0 +1,109 @@
+// The rules: when the goat may take a step, what she eats, and taking a step back.
+import ./grid { Direction, Square, columns, rows }
+import ./paddock { Paddock }
+import ./rope { Rope }
+
+pub type Obstacle = fence | post | pond
+pub type Refusal = rope_too_short | in_the_way(Obstacle)
+pub type Outcome = walked | ate | refused(Refusal)
+
+// All that a step can change.
+pub data Position { rope: Rope, clover: List<Square> }
+
+spec fn is_allowed(paddock: Paddock, rope: Rope) -> Bool {
+  rope.length() <= paddock.reach()
+    and not paddock.posts.has(rope.goat)
+    and not paddock.ponds.has(rope.goat)
+}
+
+pub type Game { pub readonly paddock: Paddock, pub readonly now: Position, past: List<Position> }
+  // The goat is never beyond her rope, on a post or in a pond, however many steps are taken back.
+  claim is_allowed(@paddock, @now.rope)
+  claim every position in @past { is_allowed(@paddock, position.rope) }
+
+pub fn Game.new(paddock: Paddock) -> Game {
+  rope = paddock.first_rope
+  if rope.length() > paddock.reach()
+      or paddock.posts.has(rope.goat)
+      or paddock.ponds.has(rope.goat) {
+    panic("the goat can't start there")
+  }
+
+  Game { paddock, now: Position { rope, clover: paddock.clover }, past: [] }
+}
+
+// Returns how much rope is left, in millionths of a square.
+pub fn Game.slack(self) -> Int {
+  claim result >= 0
+
+  @paddock.reach() - @now.rope.length()
+}
+
+pub fn Game.is_finished(self) -> Bool { @now.clover.is_empty() }
+
+// Returns the rope after a step, or fails with the reason that the goat can't take it.
+pub fn rope_after_step(paddock: Paddock, rope: Rope, direction: Direction) -> Rope {
+  next = rope.goat.neighbor(direction) else fail Refusal.in_the_way(:fence)
+  if paddock.posts.has(next) { fail Refusal.in_the_way(:post) }
+  if paddock.ponds.has(next) { fail Refusal.in_the_way(:pond) }
+
+  pulled = rope.pulled_to(next, paddock.posts)
+  if pulled.length() > paddock.reach() { fail Refusal.rope_too_short }
+  pulled
+}
+
+pub fn Game.step(edit self, direction: Direction) -> Outcome {
+  spec next = (old @now).rope.goat.neighbor(direction)
+
+  // A step is refused just when there's a reason, and that's the reason given.
+  claim (result == :refused(:in_the_way(:fence))) == (next is none)
+  claim if next is some(square) {
+    if @paddock.posts.has(square) {
+      result == :refused(:in_the_way(:post))
+    } else if @paddock.ponds.has(square) {
+      result == :refused(:in_the_way(:pond))
+    } else if (old @now).rope.pulled_to(square, @paddock.posts).length() > @paddock.reach() {
+      result == :refused(:rope_too_short)
+    } else {
+      result == if (old @now).clover.has(square) { Outcome.ate } else { Outcome.walked }
+    }
+  }
+
+  // A refused step changes nothing. Any other moves her one square, and she eats just what's there.
+  claim @paddock == old @paddock
+  claim if result is :refused(_) {
+    @now == old @now and @past == old @past
+  } else {
+    next == @now.rope.goat
+      and @now.rope == (old @now).rope.pulled_to(@now.rope.goat, @paddock.posts)
+      and @now.clover == (old @now).clover.filter(patch => patch != @now.rope.goat)
+      and @past == old @past + [old @now]
+  }
+
+  rope = rope_after_step(@paddock, @now.rope, direction) catch refusal { return :refused(refusal) }
+  eats = @now.clover.has(rope.goat)
+  clover = @now.clover.filter(patch => patch != rope.goat)
+  @past.push(replace(edit @now, Position { rope, clover }))
+  if eats { :ate } else { :walked }
+}
+
+// Takes back the last step, if there is one.
+pub fn Game.undo(edit self) {
+  claim @paddock == old @paddock
+  claim if (old @past).is_empty() {
+    @now == old @now and @past.is_empty()
+  } else {
+    @past + [@now] == old @past
+  }
+
+  @now = @past.pop() else return
+}
+
+// Taking back a step puts everything as it was.
+pub fn undo_restores_all(game: Game, direction: Direction) -> Bool {
+  claim result
+
+  var trial = copy game
+  if trial.step(direction) is not :refused(_) { trial.undo() }
+  trial == game
+}
