@@ -23,8 +23,6 @@ pub type Rope {
   pub readonly goat: Square,
 }
 
-Rope is Equal
-
 // Returns the rope of a goat who stands next to her stake.
 pub fn Rope.new(stake: Square, side: Direction) -> Rope? {
   Rope { stake, contacts: [], goat: try stake.neighbor(side) }
