@@ -1,0 +1,98 @@
+// A picture made of colored pixels, two to each cell of the terminal.
+import colors { ColorSupport }
+import extra/tui { Color, Frame, Style }
+
+// `basic` is for a terminal with 16 colors. One with none shows just the paints that are ink.
+pub table Paint | rich: Color         | basic: Color  | is_ink: Bool {
+  grass         | :rgb(52, 122, 48)   | :green        | false
+  pale_grass    | :rgb(60, 133, 54)   | :green        | false
+  hedge         | :rgb(20, 72, 32)    | :black        | false
+  water         | :rgb(44, 110, 205)  | :blue         | false
+  ripple        | :rgb(125, 185, 245) | :numbered(14) | true
+  bark          | :rgb(84, 48, 20)    | :black        | true
+  wood          | :rgb(176, 118, 62)  | :yellow       | true
+  iron          | :rgb(190, 198, 210) | :white        | true
+  rope          | :rgb(255, 212, 96)  | :numbered(11) | true
+  leaf          | :rgb(160, 245, 110) | :numbered(10) | true
+  pink          | :rgb(255, 135, 200) | :numbered(13) | true
+  white         | :rgb(255, 255, 250) | :numbered(15) | true
+  black         | :rgb(24, 20, 20)    | :black        | false
+  alarm         | :rgb(255, 40, 30)   | :numbered(9)  | true
+}
+
+pub fn Paint.color(self, palette: ColorSupport) -> Color {
+  match palette {
+    :true_color | :ansi256 => @rich
+    :ansi16 => @basic
+    :no_color | :plain => :usual
+  }
+}
+
+// A place in a picture. The pixel at (0, 0) has its middle at (0.5, 0.5).
+pub data Point { x: F64, y: F64 }
+
+pub type Picture { pub readonly width: Size, pub readonly height: Size, pixels: List<Paint> }
+
+// Returns a picture of one color that covers this many cells.
+pub fn Picture.new(columns: Size, rows: Size, paint: Paint) -> Picture {
+  Picture { width: columns, height: 2 * rows, pixels: List.filled(2 * columns * rows, paint) }
+}
+
+pub fn Picture.at(self, x: Int, y: Int) -> Paint { @pixels[y * @width + x] }
+
+// Like everything that paints, this leaves out whatever is off the picture.
+pub fn Picture.fill(edit self, left: Int, top: Int, width: Int, height: Int, paint: Paint) {
+  for y in max(top, 0)..min(top + height, @height) {
+    for x in max(left, 0)..min(left + width, @width) { @pixels[y * @width + x] = paint }
+  }
+}
+
+// Paints a square of pixels as nearly around `middle` as it can.
+pub fn Picture.dot(edit self, middle: Point, size: Int, paint: Paint) {
+  half = F64(size) / 2.0
+  @fill(nearest(middle.x - half), nearest(middle.y - half), size, size, paint)
+}
+
+pub fn Picture.disc(edit self, middle: Point, radius: F64, paint: Paint) {
+  for y in nearest(middle.y - radius)..nearest(middle.y + radius) {
+    for x in nearest(middle.x - radius)..nearest(middle.x + radius) {
+      distance = (F64(x) + 0.5 - middle.x).hypot(F64(y) + 0.5 - middle.y)
+      if distance <= radius { @fill(x, y, 1, 1, paint) }
+    }
+  }
+}
+
+pub fn Picture.line(edit self, from: Point, to: Point, thickness: Int, paint: Paint) {
+  (dx, dy) = (to.x - from.x, to.y - from.y)
+  steps = max(nearest(max(dx.abs(), dy.abs()).ceil()), 1)
+  for step in 0..=steps {
+    share = F64(step) / F64(steps)
+    @dot(Point { x: from.x + share * dx, y: from.y + share * dy }, thickness, paint)
+  }
+}
+
+// Returns the nearest edge between pixels.
+pub fn nearest(position: F64) -> Int { (position + 0.5).floor().to_int_clamped(-1 << 30, 1 << 30) }
+
+pub fn Picture.show(self, edit frame: Frame, palette: ColorSupport) {
+  for row in 0..@height / 2 {
+    for x in 0..@width {
+      (upper, lower) = (@at(x, 2 * row), @at(x, 2 * row + 1))
+      (color, background) = (upper.color(palette), lower.color(palette))
+      if palette is :no_color | :plain {
+        frame.put(x, row, ink_glyph(upper.is_ink, lower.is_ink), Style {})
+      } else if color == background {
+        frame.put(x, row, " ", Style { background })
+      } else {
+        frame.put(x, row, "▀", Style { color, background })
+      }
+    }
+  }
+}
+
+table ink_glyph(upper: Bool, lower: Bool) -> Str {
+  true  | true  => "█"
+  true  | false => "▀"
+  false | true  => "▄"
+  false | false => " "
+}
