@@ -42,12 +42,15 @@ pub data Offset { dx: Across, dy: Down }
 
 pub fn Square.to(self, other: Square) -> Offset { Offset { dx: other.x - @x, dy: other.y - @y } }
 
+pub fn Offset.dot(self, other: Offset) -> Int { @dx * other.dx + @dy * other.dy }
+pub fn Offset.cross(self, other: Offset) -> Int { @dx * other.dy - @dy * other.dx }
+
 // A way of turning, as it looks on the screen.
 pub type Spin = clockwise | counterclockwise
 
 // Returns the shorter way to turn from this heading to the other, or none if they're in line.
 pub fn Offset.spin_to(self, other: Offset) -> Spin? {
-  cross = @dx * other.dy - @dy * other.dx
+  cross = @cross(other)
   if cross > 0 { :clockwise } else if cross < 0 { :counterclockwise } else { none }
 }
 
@@ -55,7 +58,7 @@ pub fn Offset.spin_to(self, other: Offset) -> Spin? {
 pub const one_square = 1_000_000
 
 // Rounds down, so that rounding never makes a rope too short.
-pub fn Offset.length(self) -> Int { ((@dx * @dx + @dy * @dy) * one_square * one_square).isqrt() }
+pub fn Offset.length(self) -> Int { (@dot(self) * one_square * one_square).isqrt() }
 
 expect Offset { dx: -3, dy: 4 }.length() == 5_000_000
 expect Offset { dx: 1, dy: 1 }.length() == 1_414_213

@@ -6,6 +6,7 @@
 // list the lines that the path crosses, leaving out a crossing that's taken back at once.
 import math { pi, tau }
 import ./grid { Square }
+import ./picture { Point }
 import ./rope { Rope }
 
 const post_radius = 0.001
@@ -13,7 +14,6 @@ const post_radius = 0.001
 // The lines lean a little, so that each misses every other post and the middle of every square.
 const lean = 0.01
 
-data Point { x: F64, y: F64 }
 data Crossing { post: Square, is_rightward: Bool }
 
 // How a path from the stake has gone around the posts. `posts` includes the stake.
@@ -65,7 +65,7 @@ pub fn measure(rope: Rope) -> F64 {
   total
 }
 
-fn Route.line_to(edit self, next: Point) {
+pub fn Route.line_to(edit self, next: Point) {
   from = @end
   var crossed = List<(F64, Crossing)>()
   for post in @posts {

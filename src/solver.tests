@@ -19,3 +19,16 @@ pub fn shortest_walk(paddock: Paddock) -> List<Direction>? {
 
   none
 }
+
+// Returns every way that the rope can come to lie.
+pub fn every_rope(paddock: Paddock) -> List<Rope> {
+  var seen = Set.of([paddock.first_rope]), waiting: List<Rope> = [paddock.first_rope]
+  while waiting.pop() is some(rope) {
+    for direction in Direction.all {
+      next = rope_after_step(paddock, rope, direction) catch _ { continue }
+      if seen.add(next) { waiting.push(next) }
+    }
+  }
+
+  seen.keys()
+}

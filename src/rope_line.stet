@@ -1,0 +1,71 @@
+// Where to draw the rope. The rules treat posts as thin, but they're drawn thick, so the line has
+// to skirt them for a child to see which side it's on.
+import math { pi, tau }
+import ./grid { Offset, Square }
+import ./picture { Point }
+import ./rope { Contact, Rope }
+
+// How far from the middle of a post the rope is drawn, in squares.
+const clearance = 0.36
+
+// Each coil is drawn this much wider than the one before.
+const coil_gap = 0.07
+
+// Returns the corners of a line from the stake to the goat, measured in squares.
+pub fn trace_rope(rope: Rope, posts: [Square]) -> List<Point> {
+  corners = [rope.stake] + rope.contacts.map(contact => contact.post) + [rope.goat]
+  var line: List<Point> = [middle(rope.stake)]
+  for i in 1..corners.size {
+    (from, to) = (corners[i - 1], corners[i])
+    bend: List<Point> = match rope.contacts.get(i - 1) {
+      some(contact) => around(contact, from.to(to), to.to(corners[i + 1]))
+      none => [middle(to)]
+    }
+
+    line.append(swerves(from, to, line[line.size - 1], bend[0], posts))
+    line.append(bend)
+  }
+
+  line
+}
+
+pub fn middle(square: Square) -> Point { Point { x: F64(square.x), y: F64(square.y) } }
+
+// Returns the arc that the rope follows around a post that it touches.
+fn around(contact: Contact, arriving: Offset, leaving: Offset) -> List<Point> {
+  way = if contact.spin is :clockwise { 1 } else { -1 }
+  turn = F64(way * arriving.cross(leaving)).atan2(F64(arriving.dot(leaving)))
+  bend = (if turn < 0.0 { turn + tau } else { turn }) + tau * F64(contact.coils)
+  start = F64(arriving.dy).atan2(F64(arriving.dx)) - F64(way) * pi / 2.0
+
+  pieces = 12 * (contact.coils + 1)
+  List.filled_by(pieces + 1, piece => {
+    share = F64(piece) / F64(pieces)
+    angle = start + F64(way) * bend * share
+    radius = clearance + coil_gap * F64(contact.coils) * share
+    center = middle(contact.post)
+    Point { x: center.x + radius * angle.cos(), y: center.y + radius * angle.sin() }
+  })
+}
+
+// The stretch between two squares is drawn from `start` to `end`. Returns the points that take it
+// clear of the posts that it only just misses.
+fn swerves(from: Square, to: Square, start: Point, end: Point, posts: [Square]) -> List<Point> {
+  stretch = from.to(to)
+  length = F64(stretch.dot(stretch)).sqrt()
+  sideways = Point { x: F64(-stretch.dy) / length, y: F64(stretch.dx) / length }
+  alongside = posts.filter(post => 0 < stretch.dot(from.to(post)) < stretch.dot(stretch))
+  alongside.sorted_by(post => stretch.dot(from.to(post))).filter_map(post => {
+    share = F64(stretch.dot(from.to(post))) / F64(stretch.dot(stretch))
+    side = F64(stretch.cross(from.to(post)).sign())
+    center = middle(post)
+    gap_x = center.x - (start.x + share * (end.x - start.x))
+    gap_y = center.y - (start.y + share * (end.y - start.y))
+    if side * (gap_x * sideways.x + gap_y * sideways.y) >= clearance { return none }
+
+    Point {
+      x: center.x - side * clearance * sideways.x,
+      y: center.y - side * clearance * sideways.y,
+    }
+  })
+}
