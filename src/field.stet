@@ -1,0 +1,74 @@
+// Where the paddock's squares go in a picture of any size.
+import ./grid { Square, columns, rows }
+import ./picture { Point, nearest }
+
+// The goat can't be drawn in fewer pixels. This fits a terminal of 80 by 24.
+const min_square_size = 6
+
+// The part of the picture that's inside the fence, in pixels.
+pub data Field { left: Int, top: Int, width: Int, height: Int, fence_thickness: Int }
+
+// Fills a picture with the paddock, as far as it can without stretching a square by more than a
+// third. If the picture is too small to hold it all, the goat is kept in view.
+pub fn Field.fit(picture_width: Size, picture_height: Size, goat: Square) -> Field {
+  fence_thickness = max(min(picture_width / columns, picture_height / rows) / 6, 1)
+  room_across = max(picture_width - 2 * fence_thickness, columns * min_square_size)
+  room_down = max(picture_height - 2 * fence_thickness, rows * min_square_size)
+  width = min(room_across, room_down * columns * 4 / (rows * 3))
+  height = min(room_down, room_across * rows * 4 / (columns * 3))
+  Field {
+    left: place(width, picture_width, fence_thickness, width * (2 * goat.x + 1) / (2 * columns)),
+    top: place(height, picture_height, fence_thickness, height * (2 * goat.y + 1) / (2 * rows)),
+    width,
+    height,
+    fence_thickness,
+  }
+}
+
+// Returns where one side of the field starts: centered if it fits, or else scrolled to `focus`.
+fn place(size: Int, room: Int, margin: Int, focus: Int) -> Int {
+  if size + 2 * margin <= room { return (room - size) / 2 }
+  (room / 2 - focus).clamp(room - margin - size, margin)
+}
+
+// The shorter side of a square, in pixels.
+pub fn Field.square_size(self) -> Int { min(@width / columns, @height / rows) }
+
+// Returns the place in the picture of a point that's measured in squares.
+pub fn Field.locate(self, point: Point) -> Point {
+  Point {
+    x: F64(@left) + (point.x + 0.5) * F64(@width) / F64(columns),
+    y: F64(@top) + (point.y + 0.5) * F64(@height) / F64(rows),
+  }
+}
+
+// This is rounded to a corner between pixels, so that every post comes out the same shape.
+pub fn Field.middle_of(self, square: Square) -> Point {
+  exact = @locate(Point { x: F64(square.x), y: F64(square.y) })
+  Point { x: F64(nearest(exact.x)), y: F64(nearest(exact.y)) }
+}
+
+// Returns a square's left, top, width and height.
+pub fn Field.bounds_of(self, square: Square) -> (Int, Int, Int, Int) {
+  (left, right) = (@width * square.x / columns, @width * (square.x + 1) / columns)
+  (top, bottom) = (@height * square.y / rows, @height * (square.y + 1) / rows)
+  (@left + left, @top + top, right - left, bottom - top)
+}
+
+test "the paddock and its fence fill terminals of the usual shapes" {
+  (width, height) = each((80, 44), (120, 56), (200, 96), (132, 82))
+  field = Field.fit(width, height, Square { x: 0, y: 0 })
+  expect field.width + 2 * field.fence_thickness == width
+  expect field.height + 2 * field.fence_thickness == height
+}
+
+test "the goat's square is in view in any picture that could hold it" (
+  width: u8,
+  height: u8,
+  goat: Square,
+) {
+  (across, down) = (Int(width) + 10, Int(height) + 10)
+  (left, top, square_width, square_height) = Field.fit(across, down, goat).bounds_of(goat)
+  expect 0 <= left and left + square_width <= across
+  expect 0 <= top and top + square_height <= down
+}

@@ -1,0 +1,84 @@
+// The drawings, which have a letter for each pixel.
+import ./picture { Paint, Picture, Point, nearest }
+
+// `small` suits a square of 6 pixels, and `large` one of 9.
+pub data Sprite { small: Text, large: Text }
+
+const large_square_size = 9
+
+table paint_for(letter: u8) -> Paint? {
+  'W'  => :white
+  'k'  => :black
+  'h'  => :wood
+  'g'  => :iron
+  'p'  => :pink
+  'L'  => :leaf
+  else => none
+}
+
+// Goats are drawn facing right.
+pub const standing_goat = Sprite {
+  small: """
+    ....hh..
+    .....WW.
+    W....WkW
+    .WWWWWWW
+    .WWWWW.g
+    .W..W...
+    .h..h...
+    """,
+  large: """
+    .....hhh....
+    .......hh...
+    ......gWWW..
+    .......WkWWW
+    W......WWWWp
+    WWWWWWWWW.g.
+    .WWWWWWWW.g.
+    .WWWWWWW....
+    .W.g..W.g...
+    .h.h..h.h...
+    """,
+}
+
+pub const clover = Sprite {
+  small: """
+    ..LL..
+    ..LL..
+    LLppLL
+    LL..LL
+    ..L...
+    """,
+  large: """
+    ...LLL...
+    ..LLLLL..
+    ...LLL...
+    .LL.p.LL.
+    LLLpppLLL
+    LLL.p.LLL
+    .L..L..L.
+    ....L....
+    .....L...
+    """,
+}
+
+// Paints the sprite around `middle`, at a size that suits squares of this many pixels.
+pub fn Sprite.paint(
+  self,
+  edit picture: Picture,
+  middle: Point,
+  square_size: Int,
+  is_mirrored: Bool = false,
+) {
+  lines = if square_size < large_square_size { @small.lines() } else { @large.lines() }
+  scale = max(square_size / large_square_size, 1)
+  top = nearest(middle.y) - (lines.size * scale + 1) / 2
+  for y, line in lines {
+    left = nearest(middle.x) - line.size * scale / 2
+    for x, letter in line.bytes {
+      paint = paint_for(letter) else continue
+      column = if is_mirrored { line.size - 1 - x } else { x }
+      picture.fill(left + column * scale, top + y * scale, scale, scale, paint)
+    }
+  }
+}
