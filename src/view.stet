@@ -4,11 +4,16 @@ import extra/term_ui as ui
 import extra/tui { Style }
 import ./app { App }
 import ./scene { paint_scene }
+import ./slack_bar { draw_bar }
 
 // This runs again after every key or timer, so change the state only inside a handler, such as
 // `if ui.is_pressed(…)` or `if ui.every(…)`.
 pub fn show(edit app: App, palette: ColorSupport) {
   handle_keys(edit app)
+  ui.canvas(height: :fixed(1), (edit frame) => {
+    draw_bar(edit frame, app.game.slack(), app.game.paddock.reach(), palette)
+  })
+
   ui.canvas((edit frame) => paint_scene(app, frame.columns, frame.rows).show(edit frame, palette))
   ui.label(" ←↑↓→ walk   Backspace step back   Q quit", style: Style { dim: true })
 }

@@ -37,6 +37,13 @@ test "the arrows walk the goat, and Backspace takes back a step" {
   expect player.app.game.now.rope.goat == at(7, 1)
 }
 
+test "the bar shrinks as she walks away, and grows as she walks back" {
+  var player = Player.new(52, 24)
+  expect player.press("").text().lines()[0].count("█") == 40
+  expect player.press(arrows("RRR")).text().lines()[0].count("█") == 10
+  expect player.press(arrows("LL")).text().lines()[0].count("█") == 30
+}
+
 test "Q quits, with Caps Lock or without" {
   var player = Player.new()
   player.press(each("q", "Q"))
