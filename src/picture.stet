@@ -47,6 +47,22 @@ pub fn Picture.fill(edit self, left: Int, top: Int, width: Int, height: Int, pai
   }
 }
 
+// Paints just the border of a rectangle.
+pub fn Picture.box(
+  edit self,
+  left: Int,
+  top: Int,
+  width: Int,
+  height: Int,
+  thickness: Int,
+  paint: Paint,
+) {
+  @fill(left, top, width, thickness, paint)
+  @fill(left, top + height - thickness, width, thickness, paint)
+  @fill(left, top, thickness, height, paint)
+  @fill(left + width - thickness, top, thickness, height, paint)
+}
+
 // Paints a square of pixels as nearly around `middle` as it can.
 pub fn Picture.dot(edit self, middle: Point, size: Int, paint: Paint) {
   half = F64(size) / 2.0

@@ -2,9 +2,9 @@
 import ./app { App }
 import ./field { Field }
 import ./game { Game }
-import ./grid { Square, columns, rows }
+import ./grid { Direction, Square, columns, rows }
 import ./paddock { Paddock }
-import ./picture { Paint, Picture }
+import ./picture { Paint, Picture, Point }
 import ./rope_line { trace_rope }
 import ./sprites
 
@@ -25,7 +25,20 @@ pub fn paint_scene(app: App, cells_across: Size, cells_down: Size) -> Picture {
     paint_post(edit picture, field, post, is_stake: post == app.game.now.rope.stake)
   }
 
-  paint_rope(edit picture, field, app.game, rope_thickness(field), :rope)
+  // Whatever stopped the goat is marked in red and white. The two marks differ in shape, so that
+  // they can be told apart without color.
+  thickness = stroke(field)
+  if app.is_straining() {
+    paint_rope(edit picture, field, app.game, thickness + 2, :alarm)
+    paint_rope(edit picture, field, app.game, thickness, :white)
+  } else {
+    paint_rope(edit picture, field, app.game, thickness, :rope)
+  }
+
+  if app.mood is :stopped(:in_the_way(_), direction) {
+    mark_obstacle(edit picture, field, app.game.now.rope.goat, direction)
+  }
+
   paint_goat(edit picture, field, app)
   picture
 }
@@ -68,14 +81,55 @@ fn paint_post(edit picture: Picture, field: Field, post: Square, is_stake: Bool)
   picture.disc(field.middle_of(post), radius * 0.6, if is_stake { :black } else { :wood })
 }
 
-fn rope_thickness(field: Field) -> Int { max(field.square_size() / 8, 1) }
+// How thick a line is, in pixels.
+fn stroke(field: Field) -> Int { max(field.square_size() / 8, 1) }
 
 fn paint_rope(edit picture: Picture, field: Field, game: Game, thickness: Int, paint: Paint) {
   line = trace_rope(game.now.rope, game.paddock.posts).map(point => field.locate(point))
   for i in 1..line.size { picture.line(line[i - 1], line[i], thickness, paint) }
 }
 
+// Puts a box around the square that the goat bumped into, or around that side of the fence.
+fn mark_obstacle(edit picture: Picture, field: Field, goat: Square, direction: Direction) {
+  thickness = stroke(field)
+  (left, top, width, height) = match goat.neighbor(direction) {
+    some(square) => field.bounds_of(square)
+    none => side_of_fence(field, direction)
+  }
+
+  picture.box(left, top, width, height, thickness, :white)
+  picture.box(
+    left - thickness,
+    top - thickness,
+    width + 2 * thickness,
+    height + 2 * thickness,
+    thickness,
+    :alarm,
+  )
+}
+
+// Returns the left, top, width and height of one side of the fence.
+fn side_of_fence(field: Field, side: Direction) -> (Int, Int, Int, Int) {
+  thickness = field.fence_thickness
+  match side {
+    :up => (field.left, field.top - thickness, field.width, thickness)
+    :down => (field.left, field.top + field.height, field.width, thickness)
+    :left => (field.left - thickness, field.top, thickness, field.height)
+    :right => (field.left + field.width, field.top, thickness, field.height)
+  }
+}
+
 fn paint_goat(edit picture: Picture, field: Field, app: App) {
-  middle = field.middle_of(app.game.now.rope.goat)
+  var middle = field.middle_of(app.game.now.rope.goat)
+
+  // She tugs at a rope that's too short, and steps back from what she has bumped into.
+  if app.mood is :stopped(_, direction) and app.beat % 2 == 0 {
+    lean = if app.is_straining() { stroke(field) } else { -stroke(field) }
+    middle = Point {
+      x: middle.x + F64(lean * direction.dx),
+      y: middle.y + F64(lean * direction.dy),
+    }
+  }
+
   sprites.standing_goat.paint(edit picture, middle, field.square_size(), app.faces_left)
 }

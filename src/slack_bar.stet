@@ -18,18 +18,30 @@ fn filled_eighths(slack: Int, reach: Int, cells: Size) -> Int {
 }
 
 // Draws the bar across the top row of the frame. A full bar stands for `reach`.
-pub fn draw_bar(edit frame: Frame, slack: Int, reach: Int, palette: ColorSupport) {
+pub fn draw_bar(
+  edit frame: Frame,
+  slack: Int,
+  reach: Int,
+  is_straining: Bool,
+  palette: ColorSupport,
+) {
   cells = max(frame.columns - 2, 0)
   eighths = filled_eighths(slack, reach, cells)
   filled = "█".repeat(eighths / 8) + partial_blocks[eighths % 8]
-  empty = "·".repeat(cells - eighths.ceil_div(8))
-  style = Style { color: Paint.rope.color(palette), background: Paint.black.color(palette) }
+  empty = (if is_straining { "×" } else { "·" }).repeat(cells - eighths.ceil_div(8))
+  (paint, behind) = if is_straining {
+    (Paint.white, Paint.alarm)
+  } else {
+    (Paint.rope, Paint.black)
+  }
+
+  style = Style { color: paint.color(palette), background: behind.color(palette) }
   frame.put(0, 0, "[{filled}{empty}]", style)
 }
 
 fn bar(slack: Int, reach: Int) -> Text {
   var frame = Frame.new((6, 1))
-  draw_bar(edit frame, slack, reach, :no_color)
+  draw_bar(edit frame, slack, reach, is_straining: false, palette: :no_color)
   frame.text().trim()
 }
 

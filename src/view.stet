@@ -6,12 +6,16 @@ import ./app { App }
 import ./scene { paint_scene }
 import ./slack_bar { draw_bar }
 
+const beat_time = 300ms
+
 // This runs again after every key or timer, so change the state only inside a handler, such as
 // `if ui.is_pressed(…)` or `if ui.every(…)`.
 pub fn show(edit app: App, palette: ColorSupport) {
   handle_keys(edit app)
+  if app.is_animated() and ui.every("beat", beat_time) { app.animate() }
+
   ui.canvas(height: :fixed(1), (edit frame) => {
-    draw_bar(edit frame, app.game.slack(), app.game.paddock.reach(), palette)
+    draw_bar(edit frame, app.game.slack(), app.game.paddock.reach(), app.is_straining(), palette)
   })
 
   ui.canvas((edit frame) => paint_scene(app, frame.columns, frame.rows).show(edit frame, palette))

@@ -44,6 +44,20 @@ test "the bar shrinks as she walks away, and grows as she walks back" {
   expect player.press(arrows("LL")).text().lines()[0].count("█") == 30
 }
 
+test "she tugs at a rope that's too short, and the bar shows it, until the next key" {
+  var player = Player.new()
+  tugging = player.press(arrows("DDDRRRR")).text()
+  expect tugging.contains("×××")
+  player.session.advance(beat_time)
+  expect player.press("").text() != tugging and player.press("").text().contains("×××")
+  expect not player.press(each(arrows("L"), Text(backspace))).text().contains("×")
+}
+
+test "the bar doesn't blame the rope when something is in the way" {
+  var player = Player.new()
+  expect not player.press(arrows(each("L", "DDDD"))).text().contains("×")
+}
+
 test "Q quits, with Caps Lock or without" {
   var player = Player.new()
   player.press(each("q", "Q"))

@@ -1,0 +1,47 @@
+import ./walks { at, steps }
+
+fn after(walk: Str) -> App {
+  var app = App.new()
+  for direction in steps(walk) { app.walk(direction) }
+  app
+}
+
+// Returns whether any pixel of a square has this paint, on a terminal of 80 by 24.
+fn shows(app: App, square: Square, paint: Paint) -> Bool {
+  picture = paint_scene(app, 80, 22)
+  (left, top, width, height) = Field.fit(80, 44, app.game.now.rope.goat).bounds_of(square)
+  for y in top..top + height {
+    for x in left..left + width {
+      if picture.at(x, y) == paint { return true }
+    }
+  }
+
+  false
+}
+
+// In the first paddock the stake is at (4, 3), and the goat starts at (5, 3).
+
+test "a rope that's too short turns red, and nothing ahead of her does" {
+  expect shows(after("DLLLL"), at(3, 3), :rope) and not shows(after("DLLLL"), at(3, 3), :alarm)
+  app = after("DRRRR")
+  expect shows(app, at(5, 3), :alarm) and not shows(app, at(5, 3), :rope)
+  expect not shows(app, at(9, 4), :alarm)
+}
+
+test "a post that's in the way is boxed in, and the rope stays as it was" {
+  app = after("ULD")
+  expect shows(app, at(4, 3), :white) and shows(app, at(4, 3), :iron)
+  expect [at(3, 3), at(5, 3), at(4, 4)].all(square => shows(app, square, :alarm))
+  expect shows(app, at(4, 3), :rope)
+}
+
+test "a fence that's in the way turns red, and the rope stays as it was" {
+  (walk, fence, rope) = each(
+    ("UUUU", at(4, 0), at(4, 2)),
+    ("DDDD", at(4, 6), at(4, 4)),
+    ("ULLLLLDL", at(0, 2), at(2, 3)),
+  )
+  app = after(walk)
+  expect shows(app, fence, :alarm)
+  expect shows(app, rope, :rope) and not shows(app, rope, :alarm)
+}
