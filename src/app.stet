@@ -4,7 +4,7 @@ import ./grid { Direction }
 import ./layouts { paddocks }
 
 // How the last step went. It shows until the next key, however long a child takes to look.
-pub type Mood = calm | stopped(Refusal, Direction)
+pub type Mood = calm | eating | stopped(Refusal, Direction)
 
 pub type App {
   pub readonly game: Game,
@@ -19,7 +19,8 @@ pub fn App.walk(edit self, direction: Direction) {
   if direction is :left | :right { @faces_left = direction == :left }
   @beat = 0
   @mood = match @game.step(direction) {
-    :walked | :ate => :calm
+    :walked => :calm
+    :ate => :eating
     :refused(refusal) => :stopped(refusal, direction)
   }
 }

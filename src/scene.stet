@@ -131,5 +131,15 @@ fn paint_goat(edit picture: Picture, field: Field, app: App) {
     }
   }
 
-  sprites.standing_goat.paint(edit picture, middle, field.square_size(), app.faces_left)
+  size = field.square_size()
+  if app.mood is not :eating {
+    return sprites.standing_goat.paint(edit picture, middle, size, app.faces_left)
+  }
+
+  // She takes a bite and chews it by turns, and a heart floats away toward the open paddock.
+  goat = if app.beat % 2 == 0 { sprites.grazing_goat } else { sprites.chewing_goat }
+  goat.paint(edit picture, middle, size, app.faces_left)
+  away = if app.game.now.rope.goat.y < 2 { 1 } else { -1 }
+  drift = away * (size + Int(app.beat % 4) * stroke(field))
+  sprites.heart.paint(edit picture, Point { ..middle, y: middle.y + F64(drift) }, size)
 }

@@ -45,3 +45,14 @@ test "a fence that's in the way turns red, and the rope stays as it was" {
   expect shows(app, fence, :alarm)
   expect shows(app, rope, :rope) and not shows(app, rope, :alarm)
 }
+
+test "she eats with clover in her mouth and a heart above her, and then the patch is gone" {
+  var app = after("RRU")
+  for _ in 0..4 {
+    expect shows(app, at(7, 2), :leaf) and shows(app, at(7, 1), :pink)
+    app.animate()
+  }
+
+  app.walk(:left)
+  expect not shows(app, at(7, 2), :leaf) and not shows(app, at(7, 1), :pink)
+}

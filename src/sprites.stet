@@ -41,6 +41,71 @@ pub const standing_goat = Sprite {
     """,
 }
 
+pub const grazing_goat = Sprite {
+  small: """
+    ........
+    .W......
+    .W...hh.
+    .WWWWWW.
+    .WWWWWkW
+    .W..W.WW
+    .h..hLLL
+    """,
+  large: """
+    ............
+    ............
+    .W....hhh...
+    .W......hh..
+    .WWWWWWgWW..
+    .WWWWWWWWkW.
+    .WWWWWWWWWWW
+    .WWWWWW.gWWp
+    .W.g.W.g.LL.
+    .h.h.h.hLLLL
+    """,
+}
+
+pub const chewing_goat = Sprite {
+  small: """
+    ....hh..
+    .....WW.
+    .....WkW
+    WWWWWWpW
+    .WWWWWLL
+    .W..W..L
+    .h..h...
+    """,
+  large: """
+    .....hhh....
+    .......hh...
+    ......gWWW..
+    .......WkkWW
+    .......WpWWp
+    WWWWWWWWWLLL
+    WWWWWWWWW.LL
+    .WWWWWWW...L
+    .W.g..W.g...
+    .h.h..h.h...
+    """,
+}
+
+pub const heart = Sprite {
+  small: """
+    pp.pp
+    ppppp
+    .ppp.
+    ..p..
+    """,
+  large: """
+    .pp.pp.
+    pWppppp
+    ppppppp
+    .ppppp.
+    ..ppp..
+    ...p...
+    """,
+}
+
 pub const clover = Sprite {
   small: """
     ..LL..
