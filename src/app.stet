@@ -6,14 +6,26 @@ import ./layouts { paddocks }
 // How the last step went. It shows until the next key, however long a child takes to look.
 pub type Mood = calm | eating | stopped(Refusal, Direction)
 
+pub type PaddockIndex = Int where 0 <= it < paddocks.size
+
 pub type App {
+  pub readonly paddock_index: PaddockIndex,
   pub readonly game: Game,
   pub readonly mood: Mood = :calm,
   pub readonly faces_left: Bool = false,
   pub readonly beat: u8 = 0,  // counts the frames of whatever is moving
 }
 
-pub fn App.new() -> App { App { game: Game.new(paddocks[0]) } }
+pub fn App.new(paddock_index: PaddockIndex = 0) -> App {
+  App { paddock_index, game: Game.new(paddocks[paddock_index]) }
+}
+
+// Starts afresh in the paddock that's this many further on. The first comes after the last.
+pub fn App.move_on(edit self, by_paddocks: Int) {
+  self = App.new((@paddock_index + by_paddocks).floor_mod(paddocks.size))
+}
+
+pub fn App.is_in_last_paddock(self) -> Bool { @paddock_index == paddocks.size - 1 }
 
 pub fn App.walk(edit self, direction: Direction) {
   if direction is :left | :right { @faces_left = direction == :left }
@@ -30,7 +42,7 @@ pub fn App.undo(edit self) {
   @mood = :calm
 }
 
-pub fn App.is_animated(self) -> Bool { @mood is not :calm }
+pub fn App.is_animated(self) -> Bool { @mood is not :calm or @game.is_finished() }
 
 pub fn App.animate(edit self) { @beat = @beat +% 1 }
 

@@ -39,6 +39,7 @@ pub fn paint_scene(app: App, cells_across: Size, cells_down: Size) -> Picture {
     mark_obstacle(edit picture, field, app.game.now.rope.goat, direction)
   }
 
+  if app.game.is_finished() { celebrate(edit picture, field, app) }
   paint_goat(edit picture, field, app)
   picture
 }
@@ -116,6 +117,20 @@ fn side_of_fence(field: Field, side: Direction) -> (Int, Int, Int, Int) {
     :down => (field.left, field.top + field.height, field.width, thickness)
     :left => (field.left - thickness, field.top, thickness, field.height)
     :right => (field.left + field.width, field.top, thickness, field.height)
+  }
+}
+
+// Hearts rise all over a finished paddock, and the last one has a trophy too.
+fn celebrate(edit picture: Picture, field: Field, app: App) {
+  for x in 0..columns {
+    height = (Int(app.beat) + 5 * x) % (2 * rows)
+    middle = field.locate(Point { x: F64(x), y: F64(rows - 1) - F64(height) / 2.0 })
+    sprites.heart.paint(edit picture, middle, field.square_size())
+  }
+
+  if app.is_in_last_paddock() {
+    middle = Point { x: F64(picture.width) / 2.0, y: F64(picture.height) / 2.0 }
+    sprites.trophy.paint(edit picture, middle, 3 * field.square_size())
   }
 }
 

@@ -13,6 +13,7 @@ table paint_for(letter: u8) -> Paint? {
   'g'  => :iron
   'p'  => :pink
   'L'  => :leaf
+  'Y'  => :rope
   else => none
 }
 
@@ -105,6 +106,21 @@ pub const heart = Sprite {
     ...p...
     """,
 }
+
+const trophy_drawing = """
+  ..YYYYYYYYY..
+  YYYWYYYYYYYYY
+  Y.YWYYYYYYY.Y
+  Y.YWYYYYYYY.Y
+  .YYYYYYYYYYY.
+  ...YYYYYYY...
+  .....YYY.....
+  ......Y......
+  .....YYY.....
+  ...hhhhhhh...
+  """
+
+pub const trophy = Sprite { small: trophy_drawing, large: trophy_drawing }
 
 pub const clover = Sprite {
   small: """

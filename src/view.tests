@@ -1,5 +1,6 @@
 // A Session runs the view with no terminal.
 import extra/tui { Frame }
+import ./solver { shortest_walk }
 import ./walks { at }
 
 const backspace = "\x7f"
@@ -56,6 +57,45 @@ test "she tugs at a rope that's too short, and the bar shows it, until the next 
 test "the bar doesn't blame the rope when something is in the way" {
   var player = Player.new()
   expect not player.press(arrows(each("L", "DDDD"))).text().contains("×")
+}
+
+test "each finished paddock leads to the next, and the last one stays" {
+  var player = Player.new()
+  for index, paddock in paddocks {
+    expect player.app.paddock_index == index and player.press("").text().count("●") == index + 1
+    walk = shortest_walk(paddock) else panic("a paddock can't be finished")
+    player.press(
+      arrows(walk.map(direction => direction.name.first_bytes(1).upper_ascii()).join(""))
+    )
+    expect player.app.game.is_finished()
+    player.session.advance(celebration_time)
+    player.press("")
+  }
+
+  expect player.app.is_in_last_paddock() and player.app.game.is_finished()
+}
+
+test "taking back the last bite keeps her in the paddock" {
+  var player = Player.new()
+  player.press(arrows("URRDRR"))
+  player.session.advance(celebration_time - 1s)
+  player.press(backspace)
+  player.session.advance(celebration_time)
+  player.press("")
+  expect player.app.paddock_index == 0
+
+  // Finishing again gets the whole celebration.
+  player.press(arrows("R"))
+  player.session.advance(celebration_time - 1s)
+  player.press("")
+  expect player.app.paddock_index == 0 and player.app.game.is_finished()
+}
+
+test "N and P choose a paddock, and R starts it again" {
+  (keys, index) = each(("n", 1), ("NNp", 1), ("p", 9), ("Pn", 0), ("nn" + arrows("UU") + "r", 2))
+  var player = Player.new()
+  player.press(keys)
+  expect player.app == App.new(index)
 }
 
 test "Q quits, with Caps Lock or without" {
