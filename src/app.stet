@@ -13,7 +13,7 @@ pub type App {
   pub readonly game: Game,
   pub readonly mood: Mood = :calm,
   pub readonly faces_left: Bool = false,
-  pub readonly beat: u8 = 0,  // counts the frames of whatever is moving
+  pub readonly beat: Size = 0,  // how many frames of animation have passed since the last step
 }
 
 pub fn App.new(paddock_index: PaddockIndex = 0) -> App {
@@ -44,6 +44,6 @@ pub fn App.undo(edit self) {
 
 pub fn App.is_animated(self) -> Bool { @mood is not :calm or @game.is_finished() }
 
-pub fn App.animate(edit self) { @beat = @beat +% 1 }
+pub fn App.animate(edit self) { @beat += 1 }
 
 pub fn App.is_straining(self) -> Bool { @mood is :stopped(:rope_too_short, _) }

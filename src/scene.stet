@@ -11,6 +11,8 @@ import ./sprites
 // As a share of a square.
 const post_radius = 0.27
 
+const heart_beats = 4
+
 // Returns a picture that covers this many of the terminal's cells.
 pub fn paint_scene(app: App, cells_across: Size, cells_down: Size) -> Picture {
   var picture = Picture.new(cells_across, cells_down, :hedge)
@@ -123,7 +125,7 @@ fn side_of_fence(field: Field, side: Direction) -> (Int, Int, Int, Int) {
 // Hearts rise all over a finished paddock, and the last one has a trophy too.
 fn celebrate(edit picture: Picture, field: Field, app: App) {
   for x in 0..columns {
-    height = (Int(app.beat) + 5 * x) % (2 * rows)
+    height = (app.beat + 5 * x) % (2 * rows)
     middle = field.locate(Point { x: F64(x), y: F64(rows - 1) - F64(height) / 2.0 })
     sprites.heart.paint(edit picture, middle, field.square_size())
   }
@@ -151,10 +153,13 @@ fn paint_goat(edit picture: Picture, field: Field, app: App) {
     return sprites.standing_goat.paint(edit picture, middle, size, app.faces_left)
   }
 
-  // She takes a bite and chews it by turns, and a heart floats away toward the open paddock.
+  // She takes a bite and chews it by turns.
   goat = if app.beat % 2 == 0 { sprites.grazing_goat } else { sprites.chewing_goat }
   goat.paint(edit picture, middle, size, app.faces_left)
+
+  // A heart floats off toward the open paddock. It mustn't stay, or it could hide a post.
+  if app.beat >= heart_beats { return }
   away = if app.game.now.rope.goat.y < 2 { 1 } else { -1 }
-  drift = away * (size + Int(app.beat % 4) * stroke(field))
+  drift = away * (size + app.beat * stroke(field))
   sprites.heart.paint(edit picture, Point { ..middle, y: middle.y + F64(drift) }, size)
 }

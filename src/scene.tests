@@ -53,6 +53,7 @@ test "she eats with clover in her mouth and a heart above her, and then the patc
     app.animate()
   }
 
+  expect shows(app, at(7, 2), :leaf) and not shows(app, at(7, 1), :pink)
   app.walk(:left)
-  expect not shows(app, at(7, 2), :leaf) and not shows(app, at(7, 1), :pink)
+  expect not shows(app, at(7, 2), :leaf)
 }
