@@ -2,27 +2,29 @@
 import colors { ColorSupport }
 import extra/tui { Color, Frame, Style }
 
-// `basic` is for a terminal with 16 colors. One with none shows just the paints that are ink.
-pub table Paint | rich: Color         | basic: Color  | is_ink: Bool {
-  grass         | :rgb(52, 122, 48)   | :green        | false
-  pale_grass    | :rgb(60, 133, 54)   | :green        | false
-  hedge         | :rgb(20, 72, 32)    | :black        | false
-  water         | :rgb(44, 110, 205)  | :blue         | false
-  ripple        | :rgb(125, 185, 245) | :numbered(14) | true
-  bark          | :rgb(84, 48, 20)    | :black        | true
-  wood          | :rgb(176, 118, 62)  | :yellow       | true
-  iron          | :rgb(190, 198, 210) | :white        | true
-  rope          | :rgb(255, 212, 96)  | :numbered(11) | true
-  leaf          | :rgb(160, 245, 110) | :numbered(10) | true
-  pink          | :rgb(255, 135, 200) | :numbered(13) | true
-  white         | :rgb(255, 255, 250) | :numbered(15) | true
-  black         | :rgb(24, 20, 20)    | :black        | false
-  alarm         | :rgb(255, 40, 30)   | :numbered(9)  | true
+// `indexed` is for a terminal with 256 colors, where the nearest to grass would be gray, and
+// `basic` for one with 16. One with none shows just the paints that are ink.
+pub table Paint | rich: Color         | indexed: u8 | basic: Color  | is_ink: Bool {
+  grass         | :rgb(52, 122, 48)   | 28          | :green        | false
+  pale_grass    | :rgb(60, 133, 54)   | 64          | :green        | false
+  hedge         | :rgb(20, 72, 32)    | 22          | :black        | false
+  water         | :rgb(44, 110, 205)  | 26          | :blue         | false
+  ripple        | :rgb(125, 185, 245) | 117         | :numbered(14) | true
+  bark          | :rgb(84, 48, 20)    | 52          | :black        | true
+  wood          | :rgb(176, 118, 62)  | 136         | :yellow       | true
+  iron          | :rgb(190, 198, 210) | 251         | :white        | true
+  rope          | :rgb(255, 212, 96)  | 221         | :numbered(11) | true
+  leaf          | :rgb(160, 245, 110) | 155         | :numbered(10) | true
+  pink          | :rgb(255, 135, 200) | 212         | :numbered(13) | true
+  white         | :rgb(255, 255, 250) | 231         | :numbered(15) | true
+  black         | :rgb(24, 20, 20)    | 233         | :black        | false
+  alarm         | :rgb(255, 40, 30)   | 196         | :numbered(9)  | true
 }
 
 pub fn Paint.color(self, palette: ColorSupport) -> Color {
   match palette {
-    :true_color | :ansi256 => @rich
+    :true_color => @rich
+    :ansi256 => :numbered(@indexed)
     :ansi16 => @basic
     :no_color | :plain => :usual
   }
