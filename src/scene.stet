@@ -23,20 +23,23 @@ pub fn paint_scene(app: App, cells_across: Size, cells_down: Size) -> Picture {
     sprites.clover.paint(edit picture, field.middle_of(patch), field.square_size())
   }
 
+  // Whatever stopped the goat is marked in red and white. The two marks differ in shape, so that
+  // they can be told apart without color. The red goes under the posts, which are likely to blame.
+  if app.is_straining() {
+    paint_rope(edit picture, field, app.game, stroke(field) + 2, :alarm)
+  }
+
   for post in app.game.paddock.posts {
     paint_post(edit picture, field, post, is_stake: post == app.game.now.rope.stake)
   }
 
-  // Whatever stopped the goat is marked in red and white. The two marks differ in shape, so that
-  // they can be told apart without color.
-  thickness = stroke(field)
-  if app.is_straining() {
-    paint_rope(edit picture, field, app.game, thickness + 2, :alarm)
-    paint_rope(edit picture, field, app.game, thickness, :white)
-  } else {
-    paint_rope(edit picture, field, app.game, thickness, :rope)
-  }
-
+  paint_rope(
+    edit picture,
+    field,
+    app.game,
+    stroke(field),
+    if app.is_straining() { :white } else { :rope },
+  )
   if app.mood is :stopped(:in_the_way(_), direction) {
     mark_obstacle(edit picture, field, app.game.now.rope.goat, direction)
   }

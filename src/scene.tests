@@ -1,7 +1,8 @@
+import ./app { PaddockIndex }
 import ./walks { at, steps }
 
-fn after(walk: Str) -> App {
-  var app = App.new()
+fn after(walk: Str, paddock_index: PaddockIndex = 0) -> App {
+  var app = App.new(paddock_index)
   for direction in steps(walk) { app.walk(direction) }
   app
 }
@@ -56,4 +57,9 @@ test "she eats with clover in her mouth and a heart above her, and then the patc
   expect shows(app, at(7, 2), :leaf) and not shows(app, at(7, 1), :pink)
   app.walk(:left)
   expect not shows(app, at(7, 2), :leaf)
+}
+
+test "a post still shows when a rope that's too short is coiled around it" {
+  app = after("URRRDDLLUURRDDLLUURRDDRR", paddock_index: 4)
+  expect app.is_straining() and shows(app, at(5, 3), :bark)
 }
