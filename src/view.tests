@@ -1,5 +1,7 @@
 // A Session runs the view with no terminal.
+import random
 import extra/tui { Frame }
+import ./app { PaddockIndex }
 import ./solver { shortest_walk }
 import ./walks { at }
 
@@ -108,4 +110,15 @@ test "a screen of any size can be drawn" (columns: u8, rows: u8) {
   var player = Player.new(Int(columns), Int(rows) / 3)
   frame = player.press(arrows("UR"))
   expect frame.columns == Int(columns)
+}
+
+test "whatever keys are pressed, each paddock is drawn" (paddock: PaddockIndex, seed: u64) {
+  var player = Player.new(), rng = random.new(seed)
+  player.press("n".repeat(paddock))
+  keys = [arrows("U"), arrows("D"), arrows("L"), arrows("R"), arrows("RR"), Text(backspace)]
+  for _ in 0..20 {
+    player.session.advance(beat_time)
+    screen = player.press(keys[rng.below(keys.size)] + keys[rng.below(keys.size)]).text()
+    expect screen.contains("×") == player.app.is_straining()
+  }
 }

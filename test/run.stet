@@ -1,6 +1,6 @@
 // Types into the built program, PROGRAM, on a terminal of its own, and checks what it draws.
 //
-// Keep this to starting, a key or two and quitting. Test whole screens with a ui.Session.
+// Keep this to starting, one paddock and quitting. Test whole screens with a ui.Session.
 import exec
 import net
 import settings
@@ -30,6 +30,15 @@ fn main() {
   terminal = Exec.stream(child, :input) else panic("it has no terminal")
   var screen = tui.Pane.new(80, 24, 0)
   wait_for(terminal, edit screen, "step back")
+
+  // Pull on the rope until it's too short, take back a step, and eat both patches of clover.
+  (up, down, right, backspace) = ("\x1b[A", "\x1b[B", "\x1b[C", "\x7f")
+  terminal.add("{up}{right}{right}{right}{right}".bytes)
+  wait_for(terminal, edit screen, "×××")
+  terminal.add("{backspace}{down}{right}{right}".bytes)
+
+  // The second paddock follows by itself.
+  wait_for(terminal, edit screen, "●●○")
   terminal.add("q".bytes)
 
   // Read to the end, since it can't end while the terminal's buffer is full.
