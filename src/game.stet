@@ -1,5 +1,5 @@
 // The rules: when the goat may take a step, what she eats, and taking a step back.
-import ./grid { Direction, Square, columns, rows }
+import ./grid { Direction, Square, columns, one_square, rows }
 import ./paddock { Paddock }
 import ./rope { Rope }
 
@@ -11,7 +11,7 @@ pub type Outcome = walked | ate | refused(Refusal)
 pub data Position { rope: Rope, clover: List<Square> }
 
 spec fn is_allowed(paddock: Paddock, rope: Rope) -> Bool {
-  rope.length() <= paddock.reach()
+  rope.length() <= paddock.rope_length * one_square
     and not paddock.posts.has(rope.goat)
     and not paddock.ponds.has(rope.goat)
 }
@@ -34,7 +34,7 @@ pub fn Game.new(paddock: Paddock) -> Game {
 
 // Returns how much rope is left, in millionths of a square.
 pub fn Game.slack(self) -> Int {
-  claim result >= 0
+  claim result >= 0 and result + @now.rope.length() == @paddock.rope_length * one_square
 
   @paddock.reach() - @now.rope.length()
 }

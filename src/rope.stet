@@ -39,9 +39,10 @@ pub fn Rope.length(self) -> Int {
   total + from.to(@goat).length()
 }
 
-// Returns the rope after the goat has walked to `next`, which must be a neighboring square with no
-// post on it. `posts` includes the stake.
+// Returns the rope after the goat has walked to `next`. `posts` includes the stake.
 pub fn Rope.pulled_to(self, next: Square, posts: [Square]) -> Rope {
+  require (next.x - @goat.x).abs() + (next.y - @goat.y).abs() == 1 and not posts.has(next)
+
   claim result.goat == next and result.stake == @stake
 
   var rope = Rope { ..self, goat: next }
