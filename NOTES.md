@@ -11,3 +11,14 @@
 4. A step is refused only when the rope is too short or something is in the way, and I can see which without reading.
 5. Taking back a step puts everything as it was before that step.
 6. Every paddock can be finished, wherever I've wandered.
+
+## Other rules
+- Every paddock is 13 squares by 7, whatever the terminal, so resizing never changes a puzzle. The squares grow to fill the screen, and a hedge fills what's left if they'd be stretched by more than a third.
+- The goat steps over her own rope. The stake is in her way like a post.
+- A step that uses the very last of the rope is allowed.
+- If something is in the way and the rope is too short as well, it's the thing in the way that's shown.
+- The reason for a refusal stays on the screen until the next step or Backspace. A refused step isn't one that Backspace takes back.
+- Clover that she has eaten stays eaten when she walks back, but returns if the step is taken back.
+- Backspace goes back as far as the start of the paddock. R, N and P can't be taken back.
+- A finished paddock shows hearts for three seconds, and then the next one starts. Taking back the last bite in that time keeps her there. The last paddock shows a trophy and stays, and N goes from it to the first.
+- Nothing is saved, so the game always opens at the first paddock.
