@@ -1,4 +1,6 @@
 import ./app { PaddockIndex }
+import ./layouts { paddocks }
+import ./solver { shortest_walk }
 import ./walks { at, steps }
 
 fn after(walk: Str, paddock_index: PaddockIndex = 0) -> App {
@@ -18,6 +20,65 @@ fn shows(app: App, square: Square, paint: Paint) -> Bool {
   }
 
   false
+}
+
+// A painted scene, and where its squares are.
+type Scene { picture: Picture, field: Field }
+
+fn Scene.new(app: App, cells: (Size, Size)) -> Scene {
+  picture = paint_scene(app, cells.0, cells.1)
+  Scene { field: Field.fit(picture.width, picture.height, app.game.now.rope.goat), picture }
+}
+
+// Counts a paint in a square. This leaves out its rim, since a goat is wider than her square.
+fn Scene.pixels_of(self, paint: Paint, square: Square) -> Int {
+  (left, top, width, height) = @field.bounds_of(square)
+  var count = 0
+  for y in top + height / 4..top + height - height / 4 {
+    for x in left + width / 4..left + width - width / 4 {
+      if @picture.at(x, y) == paint { count += 1 }
+    }
+  }
+
+  count
+}
+
+// These have the small sprites, the large ones, and the large ones doubled.
+const scene_sizes: [(Size, Size); 3] = [(80, 22), (130, 38), (250, 68)]
+
+fn expect_squares_as_they_are(app: App, cells: (Size, Size)) {
+  scene = Scene.new(app, cells)
+  (paddock, now) = (app.game.paddock, app.game.now)
+  for y in 0..rows {
+    for x in 0..columns {
+      square = at(x, y)
+      expect (scene.pixels_of(:white, square) > 0) == (square == now.rope.goat)
+      if square == now.rope.goat { continue }
+
+      // Ripples are all that a terminal with no colors shows of a pond.
+      expect (scene.pixels_of(:water, square) > 0) == paddock.ponds.has(square)
+      expect (scene.pixels_of(:ripple, square) > 0) == paddock.ponds.has(square)
+      expect (scene.pixels_of(:leaf, square) > 0) == now.clover.has(square)
+      expect (scene.pixels_of(:iron, square) > 0) == (square == now.rope.stake)
+      if square != now.rope.stake {
+        expect (scene.pixels_of(:bark, square) > 0) == paddock.posts.has(square)
+      }
+    }
+  }
+}
+
+test "all through each paddock, the goat, posts, ponds and uneaten clover show just where they are" {
+  var app = App.new(each(0..paddocks.size))
+  cells = each(scene_sizes)
+  for direction in shortest_walk(app.game.paddock) else panic("a paddock can't be finished") {
+    for _ in 0..heart_beats { app.animate() }
+    expect_squares_as_they_are(app, cells)
+    app.walk(direction)
+  }
+
+  // The last patch is back when its bite is taken back.
+  app.undo()
+  expect_squares_as_they_are(app, cells)
 }
 
 // In the first paddock the stake is at (4, 3), and the goat starts at (5, 3).
