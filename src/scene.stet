@@ -40,11 +40,13 @@ pub fn paint_scene(app: App, cells_across: Size, cells_down: Size) -> Picture {
     stroke(field),
     if app.is_straining() { :white } else { :rope },
   )
+
+  // She can walk on in a finished paddock, so the box goes on top of the hearts and the trophy.
+  if app.game.is_finished() { celebrate(edit picture, field, app) }
   if app.mood is :stopped(:in_the_way(_), direction) {
     mark_obstacle(edit picture, field, app.game.now.rope.goat, direction)
   }
 
-  if app.game.is_finished() { celebrate(edit picture, field, app) }
   paint_goat(edit picture, field, app)
   picture
 }

@@ -1,4 +1,5 @@
 import ./app { PaddockIndex }
+import ./game { Refusal }
 import ./layouts { paddocks }
 import ./solver { shortest_walk }
 import ./walks { at, steps }
@@ -81,6 +82,105 @@ test "all through each paddock, the goat, posts, ponds and uneaten clover show j
   expect_squares_as_they_are(app, cells)
 }
 
+// Returns the game after each step that's refused, from each square that she can get to.
+fn every_refusal(start: App) -> List<(App, Refusal, Direction)> {
+  var refusals = List<(App, Refusal, Direction)>()
+  var seen = Set.of([start.game.now.rope.goat]), waiting: List<App> = [start]
+  while waiting.pop() is some(before) {
+    for direction in Direction.all {
+      var app = copy before
+      app.walk(direction)
+      if app.mood is :stopped(refusal, _) {
+        refusals.push((app, refusal, direction))
+      } else if seen.add(app.game.now.rope.goat) {
+        waiting.push(app)
+      }
+    }
+  }
+
+  refusals
+}
+
+fn Scene.red_pixels(self) -> List<(Int, Int)> {
+  var pixels = List<(Int, Int)>()
+  for y in 0..@picture.height {
+    for x in 0..@picture.width {
+      if @picture.at(x, y) == :alarm { pixels.push((x, y)) }
+    }
+  }
+
+  pixels
+}
+
+// Expects red to go most of the way around a rectangle, and to be nowhere else.
+fn Scene.expect_red_box(self, left: Int, top: Int, width: Int, height: Int) {
+  margin = @field.square_size() / 3
+  red = @red_pixels()
+  expect red.all(((x, y)) => {
+    left - margin <= x < left + width + margin and top - margin <= y < top + height + margin
+  })
+
+  // The goat stands in front of it, and the screen's edge may cut off a side.
+  expect Set.of(red.map(pixel => pixel.0)).size >= width * 3 / 4
+  expect Set.of(red.map(pixel => pixel.1)).size >= height * 3 / 4
+}
+
+fn expect_refusal_shown(app: App, refusal: Refusal, direction: Direction, cells: (Size, Size)) {
+  scene = Scene.new(app, cells)
+  (field, rope) = (scene.field, app.game.now.rope)
+  match refusal {
+    :in_the_way(:post | :pond) => {
+      square = at(rope.goat.x + direction.dx, rope.goat.y + direction.dy)
+      (left, top, width, height) = field.bounds_of(square)
+      scene.expect_red_box(left, top, width, height)
+    }
+    :in_the_way(:fence) => match direction {
+      :up => scene.expect_red_box(field.left, field.top, field.width, 0)
+      :down => scene.expect_red_box(field.left, field.top + field.height, field.width, 0)
+      :left => scene.expect_red_box(field.left, field.top, 0, field.height)
+      :right => scene.expect_red_box(field.left + field.width, field.top, 0, field.height)
+    }
+    :rope_too_short => {
+      // The red follows the rope, and reaches back to the stake.
+      line = trace_rope(rope, app.game.paddock.posts).map(point => field.locate(point))
+      var near_rope = Picture.new(cells.0, cells.1, :grass)
+      for i in 1..line.size {
+        near_rope.line(line[i - 1], line[i], field.square_size() / 2, :rope)
+      }
+
+      red = scene.red_pixels()
+      expect red.all(((x, y)) => near_rope.at(x, y) == :rope)
+      expect red.any(((x, y)) => {
+        (F64(x) - line[0].x).hypot(F64(y) - line[0].y) < F64(field.square_size())
+      })
+    }
+  }
+}
+
+test "in every paddock, red marks what refused a step and nothing else, even once it's finished" {
+  var start = App.new(each(0..paddocks.size))
+  if each(false, true) {
+    walk = shortest_walk(start.game.paddock) else panic("a paddock can't be finished")
+    for direction in walk { start.walk(direction) }
+  }
+
+  cells = each(scene_sizes[..2])
+  expect Scene.new(start, cells).red_pixels().is_empty()
+  for (refused, refusal, direction) in every_refusal(start) {
+    // She leans on every other beat.
+    var app = copy refused
+    expect_refusal_shown(app, refusal, direction, cells)
+    app.animate()
+    expect_refusal_shown(app, refusal, direction, cells)
+  }
+}
+
+test "on a screen too small for the paddock, the red is still in view" {
+  for (app, _, _) in every_refusal(App.new(each(0..paddocks.size))) {
+    expect not Scene.new(app, (40, 10)).red_pixels().is_empty()
+  }
+}
+
 // In the first paddock the stake is at (4, 3), and the goat starts at (5, 3).
 
 test "a rope that's too short turns red, and nothing ahead of her does" {
@@ -95,6 +195,13 @@ test "a post that's in the way is boxed in, and the rope stays as it was" {
   expect shows(app, at(4, 3), :white) and shows(app, at(4, 3), :iron)
   expect [at(3, 3), at(5, 3), at(4, 4)].all(square => shows(app, square, :alarm))
   expect shows(app, at(4, 3), :rope)
+}
+
+test "a pond that's in the way is boxed in, and the rope stays as it was" {
+  app = after("RR", paddock_index: 1)
+  expect shows(app, at(6, 3), :white) and shows(app, at(6, 3), :water)
+  expect [at(6, 2), at(7, 3), at(6, 4)].all(square => shows(app, square, :alarm))
+  expect shows(app, at(4, 3), :rope) and not shows(app, at(4, 3), :alarm)
 }
 
 test "a fence that's in the way turns red, and the rope stays as it was" {
