@@ -19,6 +19,17 @@ test "q quits, and the terminal is put back" {
   expect Stdout.out.contains("step back")
 }
 
+test "a refusal is drawn in the red that the terminal has" {
+  run_as_written()
+  (variable, value, red) =
+    each(("COLORTERM", "truecolor", "2;255;40;30"), ("TERM", "xterm-256color", "5;196"))
+  Env.vars["TERM"] = "xterm"
+  Env.vars[variable] = value
+  Stdin.after(1s, "\x1b[D")
+  Stdin.after(2s, "q")
+  expect main() == 0 and Stdout.out.contains(red)
+}
+
 test "Ctrl-C isn't a success" {
   run_as_written()
   Stdin.after(1s, "\x03")

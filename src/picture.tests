@@ -1,3 +1,5 @@
+import ./eye { are_distinct, is_red }
+
 fn shown(picture: Picture, palette: ColorSupport) -> Frame {
   var frame = Frame.new((picture.width, picture.height / 2))
   picture.show(edit frame, palette)
@@ -25,4 +27,31 @@ test "a cell shows its two pixels in the colors that the terminal has" {
   picture.fill(0, 0, 1, 1, :water)
   [[run]] = shown(picture, :ansi16).runs() else panic("there's one cell")
   expect run.text == "▀" and run.style == Style { color: :blue, background: :green }
+}
+
+// Returns the color of a cell that's all one paint.
+fn color_shown(paint: Paint, palette: ColorSupport) -> Color {
+  [[run]] = shown(Picture.new(1, 1, paint), palette).runs() else panic("there's one cell")
+  run.style.background
+}
+
+test "with any number of colors, the alarm is red, and no other paint looks like it" {
+  palette = each(ColorSupport.true_color, :ansi256, :ansi16)
+  paint = each(Paint.all)
+  color = color_shown(paint, palette)
+  expect is_red(color) == (paint == :alarm)
+  expect are_distinct(color, color_shown(:alarm, palette)) == (paint != :alarm)
+}
+
+test "with any number of colors, what's in the paddock stands out from the grass" {
+  palette = each(ColorSupport.true_color, :ansi256, :ansi16)
+  grass = color_shown(each(Paint.grass, :pale_grass), palette)
+  paint = each(Paint.water, :bark, :wood, :iron, :rope, :leaf, :pink, :white)
+  expect are_distinct(color_shown(paint, palette), grass)
+}
+
+test "with no colors, the grass and the water are blank, and what's on them isn't" {
+  expect outline(Picture.new(1, 1, each(Paint.grass, :pale_grass, :water))).join("") == ""
+  paint = each(Paint.ripple, :bark, :wood, :iron, :rope, :leaf, :white, :alarm)
+  expect outline(Picture.new(1, 1, paint)) == ["█"]
 }

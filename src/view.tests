@@ -1,7 +1,8 @@
 // A Session runs the view with no terminal.
 import random
-import extra/tui { Frame }
+import extra/tui { Frame, Run }
 import ./app { PaddockIndex }
+import ./eye { is_red }
 import ./solver { shortest_walk }
 import ./walks { at }
 
@@ -19,16 +20,20 @@ fn arrows(walk: Str) -> Text {
     .join("")
 }
 
-type Player { app: App, session: ui.Session }
+type Player { app: App, session: ui.Session, palette: ColorSupport = :no_color }
 
 fn Player.new(columns: Int = 80, rows: Int = 24) -> Player {
   Player { app: App.new(), session: ui.Session.new((columns, rows)) }
 }
 
-// Returns the screen after these keys, on a terminal with no colors.
+// Returns the screen after these keys.
 fn Player.press(edit self, keys: Str) -> ignorable Frame {
   @session.send_keys(keys)
-  @session.render((edit provider) => with ui.View = edit provider { show(edit @app, :no_color) })
+  @session.render((edit provider) => with ui.View = edit provider { show(edit @app, @palette) })
+}
+
+fn has_red(rows: [List<Run>]) -> Bool {
+  rows.any(runs => runs.any(run => is_red(run.style.color) or is_red(run.style.background)))
 }
 
 test "the arrows walk the goat, and Backspace takes back a step" {
@@ -59,6 +64,15 @@ test "she tugs at a rope that's too short, and the bar shows it, until the next 
 test "the bar doesn't blame the rope when something is in the way" {
   var player = Player.new()
   expect not player.press(arrows(each("L", "DDDD"))).text().contains("×")
+}
+
+test "with any number of colors, each refusal puts red on the screen, and Backspace clears it" {
+  // In the second paddock, these meet the stake, a pond, the fence and the end of the rope.
+  (walk, is_too_short) = each(("L", false), ("RR", false), ("UUUU", false), ("DDRRRRR", true))
+  var player = Player { ..Player.new(), palette: each(ColorSupport.true_color, :ansi256, :ansi16) }
+  rows = player.press("n" + arrows(walk)).runs()
+  expect has_red(rows[1..]) and has_red(rows[..1]) == is_too_short
+  expect not has_red(player.press(backspace).runs())
 }
 
 test "each finished paddock leads to the next, and the last one stays" {
