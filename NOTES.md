@@ -3,6 +3,7 @@
 ## Open questions about the spec
 - **How thick is a post?** The rope is measured from the middle of one post to the middle of the next, as if posts were very thin. But a real rope runs out if you keep circling one post, so each full coil also uses one square of rope.
 - **Does the stake catch the rope?** The rope is tied to a ring that turns, so circling the stake on a straight rope winds nothing. If the rope comes back past the stake from another post, the stake catches it like any post.
+- **Must every paddock have a trick, and a few patches?** The first has no post, since it only teaches walking and how far a rope goes. The second and third have just one patch, so that there's one choice to make.
 
 ## Rules that must always hold
 1. The rope catches on a post, and comes loose from it, just where a real one would, even when posts line up. It never passes through a post.
@@ -11,6 +12,7 @@
 4. A step is refused only when the rope is too short or something is in the way, and I can see which without reading.
 5. Taking back a step puts everything as it was before that step.
 6. Every paddock can be finished, wherever I've wandered.
+7. Every paddock after the first is a puzzle. It has clover that I reach if I pass a post on one side, and can't reach by a walk that's nearly as short but passes on the other.
 
 ## Other rules
 - Every paddock is 13 squares by 7, whatever the terminal, so resizing never changes a puzzle. The squares grow to fill the screen, and a hedge fills what's left if they'd be stretched by more than a third.

@@ -1,8 +1,9 @@
 import ./game { Game, rope_after_step }
-import ./grid { Direction }
+import ./grid { Direction, Square }
 import ./real_rope { Route }
 import ./rope { Rope }
-import ./solver { shortest_walk }
+import ./solver { shortest_walk, shortest_wrong_walk }
+import ./walks { steps }
 
 fn solution(paddock: Paddock) -> List<Direction> {
   shortest_walk(paddock) else panic("a paddock can't be finished")
@@ -21,6 +22,33 @@ test "every paddock can be finished" {
 
 test "each paddock takes a few more steps than the last" {
   expect paddocks.map(paddock => solution(paddock).size) == [6, 6, 9, 16, 19, 26, 29, 33, 37, 42]
+}
+
+// Going a long way around would use up any rope, so a wrong way only counts if a child might try
+// it.
+const tempting_detour = 4
+
+// Returns a walk that's nearly as short as the right one, but passes a post on the wrong side.
+fn tempting_wrong_walk(paddock: Paddock, patch: Square) -> List<Direction>? {
+  right_walk = solution(Paddock { ..paddock, clover: [patch] })
+  shortest_wrong_walk(paddock, patch, right_walk.size + tempting_detour)
+}
+
+test "after the first paddock, the side on which she passes a post decides if she gets her clover" {
+  paddock = paddocks[each(1..paddocks.size)]
+  wrong_walks = paddock.clover.filter_map(patch => tempting_wrong_walk(paddock, patch))
+  expect not wrong_walks.is_empty()
+  for walk in wrong_walks {
+    var game = Game.new(paddock)
+    outcomes = walk.map(direction => game.step(direction))
+    expect outcomes.first_where(outcome => outcome is :refused(_)) == :refused(:rope_too_short)
+  }
+}
+
+test "a paddock whose rope is long enough for either side isn't a puzzle" {
+  (paddock, patch) = (paddocks[1], paddocks[1].clover[0])
+  expect tempting_wrong_walk(paddock, patch) == steps("UURRRDDDDR")
+  expect tempting_wrong_walk(Paddock { ..paddock, rope_length: 7 }, patch) is none
 }
 
 // This tries every step from every way that the rope can lie. Since each can be walked back, the

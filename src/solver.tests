@@ -32,3 +32,25 @@ pub fn every_rope(paddock: Paddock) -> List<Rope> {
 
   seen.keys()
 }
+
+// Returns the shortest walk to `patch` that fails just because the rope catches. She could take it
+// if the posts were ponds, which are in her way too, but let the rope pass over.
+pub fn shortest_wrong_walk(paddock: Paddock, patch: Square, max_steps: Int) -> List<Direction>? {
+  start = paddock.first_rope
+  without_posts = Paddock { ..paddock, posts: [start.stake], ponds: paddock.ponds + paddock.posts }
+
+  // Each walk has the rope that she'd have without the posts, and the one that she'd really need.
+  var queue = Deque<(Rope, Rope, List<Direction>)>(), seen = Set<Rope>()
+  queue.push_back((start, start, []))
+  while queue.pop_front() is some((straight, real, walk)) {
+    if real.goat == patch and real.length() > paddock.reach() { return walk }
+    if walk.size == max_steps { continue }
+    for direction in Direction.all {
+      next = rope_after_step(without_posts, straight, direction) catch _ { continue }
+      pulled = real.pulled_to(next.goat, paddock.posts)
+      if seen.add(pulled) { queue.push_back((next, pulled, walk + [direction])) }
+    }
+  }
+
+  none
+}
