@@ -40,7 +40,11 @@ type Down = Int where -rows < it < rows
 // The way from one square to another.
 pub data Offset { dx: Across, dy: Down }
 
-pub fn Square.to(self, other: Square) -> Offset { Offset { dx: other.x - @x, dy: other.y - @y } }
+pub fn Square.to(self, other: Square) -> Offset {
+  claim result.dx == other.x - @x and result.dy == other.y - @y
+
+  Offset { dx: other.x - @x, dy: other.y - @y }
+}
 
 pub fn Offset.dot(self, other: Offset) -> Int { @dx * other.dx + @dy * other.dy }
 pub fn Offset.cross(self, other: Offset) -> Int { @dx * other.dy - @dy * other.dx }
@@ -58,7 +62,13 @@ pub fn Offset.spin_to(self, other: Offset) -> Spin? {
 pub const one_square = 1_000_000
 
 // Rounds down, so that rounding never makes a rope too short.
-pub fn Offset.length(self) -> Int { (@dot(self) * one_square * one_square).isqrt() }
+pub fn Offset.length(self) -> Int {
+  spec squared = (@dx * @dx + @dy * @dy) * one_square * one_square
+  claim result >= 0 and result * result <= squared < (result + 1) * (result + 1)
+  claim never panics
+
+  (@dot(self) * one_square * one_square).isqrt()
+}
 
 expect Offset { dx: -3, dy: 4 }.length() == 5_000_000
 expect Offset { dx: 1, dy: 1 }.length() == 1_414_213

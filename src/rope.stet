@@ -23,6 +23,14 @@ pub type Rope {
   pub readonly goat: Square,
 }
 
+// The rope is straight from each corner to the next. Corner 0 is the stake, then come the posts
+// that it touches, and the last is the goat.
+pub spec fn Rope.corner(self, i: Int) -> Square {
+  if i <= 0 { @stake } else if i <= @contacts.size { @contacts[i - 1].post } else { @goat }
+}
+
+spec fn Rope.stretch_length(self, i: Int) -> Int { @corner(i).to(@corner(i + 1)).length() }
+
 // Returns the rope of a goat who stands next to her stake.
 pub fn Rope.new(stake: Square, side: Direction) -> Rope? {
   Rope { stake, contacts: [], goat: try stake.neighbor(side) }
@@ -30,8 +38,18 @@ pub fn Rope.new(stake: Square, side: Direction) -> Rope? {
 
 // Returns how much rope is paid out, in millionths of a square.
 pub fn Rope.length(self) -> Int {
+  // It's the straight stretches, and a square for each coil.
+  claim result
+    == range_list(0, @contacts.size + 1).sum(i => @stretch_length(i))
+      + @contacts.sum(contact => contact.coils) * one_square
+
   var total = 0, from = @stake
-  for contact in @contacts {
+  for at, contact in @contacts {
+    invariant from == @corner(at)
+    invariant total
+      == range_list(0, at).sum(i => @stretch_length(i))
+        + @contacts[..at].sum(earlier => earlier.coils) * one_square
+
     total += from.to(contact.post).length() + contact.coils * coil_length
     from = contact.post
   }
