@@ -2,6 +2,7 @@
 import ./grid { Direction, Square, columns, one_square, rows }
 import ./paddock { Paddock }
 import ./rope { Rope }
+import ./sweep { is_real_step, lies_among }
 
 pub type Obstacle = fence | post | pond
 pub type Refusal = rope_too_short | in_the_way(Obstacle)
@@ -14,10 +15,13 @@ spec fn is_allowed(paddock: Paddock, rope: Rope) -> Bool {
   rope.length() <= paddock.rope_length * one_square
     and not paddock.posts.has(rope.goat)
     and not paddock.ponds.has(rope.goat)
+    and rope.stake == paddock.first_rope.stake
+    and lies_among(rope, paddock.posts)
 }
 
 pub type Game { pub readonly paddock: Paddock, pub readonly now: Position, past: List<Position> }
-  // The goat is never beyond her rope, on a post or in a pond, however many steps are taken back.
+  // The goat is never beyond her rope, on a post or in a pond, and the rope never runs through a
+  // post, however many steps are taken back.
   claim is_allowed(@paddock, @now.rope)
   claim every position in @past { is_allowed(@paddock, position.rope) }
 
@@ -43,6 +47,8 @@ pub fn Game.is_finished(self) -> Bool { @now.clover.is_empty() }
 
 // Returns the rope after a step, or fails with the reason that the goat can't take it.
 pub fn rope_after_step(paddock: Paddock, rope: Rope, direction: Direction) -> Rope {
+  proved require lies_among(rope, paddock.posts)
+
   next = rope.goat.neighbor(direction) else fail Refusal.in_the_way(:fence)
   if paddock.posts.has(next) { fail Refusal.in_the_way(:post) }
   if paddock.ponds.has(next) { fail Refusal.in_the_way(:pond) }
@@ -68,6 +74,9 @@ pub fn Game.step(edit self, direction: Direction) -> Outcome {
       result == if (old @now).clover.has(square) { Outcome.ate } else { Outcome.walked }
     }
   }
+
+  // The rope follows her as a real one would.
+  claim result is :refused(_) or is_real_step(@paddock.posts, (old @now).rope, @now.rope)
 
   // A refused step changes nothing. Any other moves her one square, and she eats just what's there.
   claim @paddock == old @paddock

@@ -5,6 +5,7 @@ import ./rope { Rope }
 // In squares. A rope has to reach the square next to its stake.
 pub type RopeLength = Int where 1 <= it <= columns * rows
 
+// She starts beside her stake, and no post is listed twice, or the rope would catch on it twice.
 pub data Paddock {
   first_rope: Rope,
   rope_length: RopeLength,
@@ -12,6 +13,10 @@ pub data Paddock {
   ponds: List<Square>,  // stop the goat, but not her rope
   clover: List<Square>,
 }
+  where posts.has(first_rope.stake)
+    and first_rope.contacts.is_empty()
+    and Direction.all.any(side => first_rope.stake.neighbor(side) == first_rope.goat)
+    and every i in 0..posts.size { not posts[..i].has(posts[i]) }
 
 // Returns the whole length of the rope, in millionths of a square.
 pub fn Paddock.reach(self) -> Int { @rope_length * one_square }
