@@ -1,7 +1,7 @@
 // The rules: when the goat may take a step, what she eats, and taking a step back.
 import ./grid { Direction, Square, columns, one_square, rows }
 import ./paddock { Paddock }
-import ./rope { Rope }
+import ./rope { Rope, walking_back_restores }
 import ./sweep { is_real_step, lies_among }
 
 pub type Obstacle = fence | post | pond
@@ -115,4 +115,20 @@ pub fn undo_restores_all(game: Game, direction: Direction) -> Bool {
   var trial = copy game
   if trial.step(direction) is not :refused(_) { trial.undo() }
   trial == game
+}
+
+// Takes a walk, skipping the steps that are refused, and then retraces it. No step back is refused,
+// and the rope ends up as it began, with the same slack.
+pub fn retracing_restores_rope(edit game: Game, walk: [Direction]) -> Bool {
+  claim result
+  claim game.paddock == old game.paddock and game.now.rope == old game.now.rope
+  claim game.slack() == (old game).slack()
+
+  direction = walk.first() else return true
+  spec start = game.now.rope
+  if game.step(direction) is :refused(_) { return retracing_restores_rope(edit game, walk[1..]) }
+
+  proof walking_back_restores(start, game.now.rope.goat, game.paddock.posts)
+  retracing_restores_rope(edit game, walk[1..])
+    and game.step(direction.opposite()) is not :refused(_)
 }

@@ -68,3 +68,8 @@ test "every step can be taken back, and then nothing more" (walk: List<Direction
   game.undo()
   expect game == Game.new(yard)
 }
+
+test "any walk can be retraced" (walk: List<Direction>) {
+  var game = after("URRR")
+  expect retracing_restores_rope(edit game, walk) and game.now.rope == after("URRR").now.rope
+}

@@ -70,6 +70,7 @@ pub fn Rope.pulled_to(self, next: Square, posts: [Square]) -> Rope {
   // It catches and comes loose where a real rope would, and never passes through a post.
   claim is_real_step(posts, self, result)
   claim lies_among(result, posts)
+  claim terminates
 
   heading = @pivot().to(@goat)
 
@@ -91,6 +92,22 @@ pub fn Rope.pulled_to(self, next: Square, posts: [Square]) -> Rope {
   proof sweep.played_backward(swing.stride())
   prove swing.stride().sweeps(posts, self, rope, hinge)
   rope
+}
+
+// Walking back a step leaves the rope exactly as it was, and so gives back the length that it used.
+pub proof fn walking_back_restores(rope: Rope, next: Square, posts: [Square]) {
+  require has_no_repeats(posts), lies_among(rope, posts)
+  require sweep.are_neighbors(rope.goat, next), not posts.has(next)
+  claim if rope.pulled_to(next, posts) returns pulled
+      and pulled.pulled_to(rope.goat, posts) returns back {
+    back == rope
+  }
+
+  if rope.pulled_to(next, posts) returns pulled
+      and pulled.pulled_to(rope.goat, posts) returns back {
+    sweep.real_step_reverses(posts, rope, pulled)
+    sweep.real_step_is_unique(posts, pulled, back, rope)
+  }
 }
 
 // The point that the last stretch swings about.

@@ -7,7 +7,7 @@
 import ./grid { Offset, Spin, Square }
 import ./rope { Rope }
 
-part proofs/sweep
+part proofs/sweep, proofs/retrace
 
 // Positive if the shorter turn from `first` to `second` goes this way, and 0 if they're in line.
 pub spec fn turn(spin: Spin, first: Offset, second: Offset) -> Int {
@@ -147,18 +147,27 @@ pub spec fn Stride.sweeps(self, posts: [Square], before: Rope, after: Rope, hing
     }
 }
 
+// Positive if a step to `next` swings the rope's last stretch clockwise, and 0 if it's in line.
+spec fn swing_of(rope: Rope, next: Square) -> Int {
+  pivot = rope.corner(rope.contacts.size)
+  turn(:clockwise, pivot.to(rope.goat), pivot.to(next))
+}
+
+spec fn stride_of(rope: Rope, next: Square) -> Stride {
+  spin: Spin = if swing_of(rope, next) > 0 { :clockwise } else { :counterclockwise }
+  Stride { from: rope.goat, to: next, spin }
+}
+
 // A real rope that lay as `before` lies as `after`, once the goat has taken her step.
 pub spec fn is_real_step(posts: [Square], before: Rope, after: Rope) -> Bool {
   opaque
-  pivot = before.corner(before.contacts.size)
-  swing = turn(:clockwise, pivot.to(before.goat), pivot.to(after.goat))
 
   // A step in line with the last stretch only makes that longer or shorter.
-  if swing == 0 {
+  if swing_of(before, after.goat) == 0 {
     return after.stake == before.stake and after.contacts == before.contacts
   }
 
-  spin: Spin = if swing > 0 { :clockwise } else { :counterclockwise }
-  stride = Stride { from: before.goat, to: after.goat, spin }
-  any hinge in 0..before.contacts.size + 1 { stride.sweeps(posts, before, after, hinge) }
+  any hinge in 0..before.contacts.size + 1 {
+    stride_of(before, after.goat).sweeps(posts, before, after, hinge)
+  }
 }
