@@ -14,6 +14,7 @@ pub type App {
   pub readonly mood: Mood = :calm,
   pub readonly faces_left: Bool = false,
   pub readonly beat: Size = 0,  // how many frames of animation have passed since the last step
+  faced_left: List<Bool> = [],  // before each step that can be taken back
 }
 
 pub fn App.new(paddock_index: PaddockIndex = 0) -> App {
@@ -28,9 +29,11 @@ pub fn App.move_on(edit self, by_paddocks: Int) {
 pub fn App.is_in_last_paddock(self) -> Bool { @paddock_index == paddocks.size - 1 }
 
 pub fn App.walk(edit self, direction: Direction) {
+  outcome = @game.step(direction)
+  if outcome is not :refused(_) { @faced_left.push(@faces_left) }
   if direction is :left | :right { @faces_left = direction == :left }
   @beat = 0
-  @mood = match @game.step(direction) {
+  @mood = match outcome {
     :walked => :calm
     :ate => :eating
     :refused(refusal) => :stopped(refusal, direction)
@@ -39,6 +42,7 @@ pub fn App.walk(edit self, direction: Direction) {
 
 pub fn App.undo(edit self) {
   @game.undo()
+  if @faced_left.pop() is some(faced_left) { @faces_left = faced_left }
   @mood = :calm
 }
 
