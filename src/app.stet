@@ -16,19 +16,46 @@ pub type App {
   pub readonly beat: Size = 0,  // how many frames of animation have passed since the last step
   faced_left: List<Bool> = [],  // before each step that can be taken back
 }
+  claim @game.paddock == paddocks[@paddock_index] and @faced_left.size == @game.past.size
+
+  // A refusal that's on the screen is true of where she stands now.
+  claim if @mood is :stopped(refusal, direction) { @game.reason_against(direction) == refusal }
+
+// Nothing has happened yet in this paddock.
+spec fn App.is_fresh(self) -> Bool {
+  @game.now.rope == @game.paddock.first_rope
+    and @game.now.clover == @game.paddock.clover
+    and @game.past.is_empty()
+    and @mood == :calm
+}
 
 pub fn App.new(paddock_index: PaddockIndex = 0) -> App {
+  claim result.paddock_index == paddock_index and result.is_fresh()
+
   App { paddock_index, game: Game.new(paddocks[paddock_index]) }
 }
 
 // Starts afresh in the paddock that's this many further on. The first comes after the last.
 pub fn App.move_on(edit self, by_paddocks: Int) {
+  claim (@paddock_index - old @paddock_index - by_paddocks) % paddocks.size == 0 and @is_fresh()
+
   self = App.new((@paddock_index + by_paddocks).floor_mod(paddocks.size))
 }
 
 pub fn App.is_in_last_paddock(self) -> Bool { @paddock_index == paddocks.size - 1 }
 
 pub fn App.walk(edit self, direction: Direction) {
+  spec before = old @game
+  claim @paddock_index == old @paddock_index
+
+  // If there's a reason against the step, she stays put and that's the reason shown. Otherwise she
+  // takes it, and is shown eating just if there was clover.
+  claim match before.reason_against(direction) {
+    some(refusal) => @game == before and @mood == :stopped(refusal, direction)
+    none => @game.is_one_step_on(before, direction)
+      and @mood == if before.now.clover.has(@game.now.rope.goat) { Mood.eating } else { Mood.calm }
+  }
+
   outcome = @game.step(direction)
   if outcome is not :refused(_) { @faced_left.push(@faces_left) }
   if direction is :left | :right { @faces_left = direction == :left }
@@ -41,13 +68,49 @@ pub fn App.walk(edit self, direction: Direction) {
 }
 
 pub fn App.undo(edit self) {
+  claim @paddock_index == old @paddock_index and @mood == :calm
+  claim if (old @game).past.is_empty() {
+    @game == old @game
+  } else {
+    @game.past + [@game.now] == (old @game).past
+  }
+
   @game.undo()
   if @faced_left.pop() is some(faced_left) { @faces_left = faced_left }
   @mood = :calm
 }
 
+// Taking back a step puts everything as it was, apart from her mood and its animation. That's so
+// after a wait too, and after a `second` step that was refused or taken back.
+pub fn undo_takes_back_step(app: App, direction: Direction, second: Direction?) -> Bool {
+  claim result
+
+  var trial = copy app
+  trial.walk(direction)
+  if trial.mood is :stopped(_, _) { return true }
+  if second is some(next) {
+    trial.walk(next)
+    if trial.mood is not :stopped(_, _) { trial.undo() }
+  }
+
+  trial.animate()
+  trial.undo()
+  trial == App { ..app, mood: :calm, beat: trial.beat }
+}
+
 pub fn App.is_animated(self) -> Bool { @mood is not :calm or @game.is_finished() }
 
-pub fn App.animate(edit self) { @beat += 1 }
+pub fn App.animate(edit self) {
+  // Waiting changes neither the game nor the refusal that's shown.
+  claim self == App { ..old self, beat: old @beat + 1 }
 
-pub fn App.is_straining(self) -> Bool { @mood is :stopped(:rope_too_short, _) }
+  @beat += 1
+}
+
+pub fn App.is_straining(self) -> Bool {
+  // The rope is blamed just when it's what stopped her.
+  claim result
+    == (@mood is :stopped(_, direction) and @game.reason_against(direction) == :rope_too_short)
+
+  @mood is :stopped(:rope_too_short, _)
+}

@@ -19,13 +19,20 @@ spec fn is_allowed(paddock: Paddock, rope: Rope) -> Bool {
     and lies_among(rope, paddock.posts)
 }
 
-pub type Game { pub readonly paddock: Paddock, pub readonly now: Position, past: List<Position> }
+pub type Game {
+  pub readonly paddock: Paddock,
+  pub readonly now: Position,
+  pub readonly past: List<Position>,
+}
   // The goat is never beyond her rope, on a post or in a pond, and the rope never runs through a
   // post, however many steps are taken back.
   claim is_allowed(@paddock, @now.rope)
   claim every position in @past { is_allowed(@paddock, position.rope) }
 
 pub fn Game.new(paddock: Paddock) -> Game {
+  claim result.paddock == paddock and result.past.is_empty()
+  claim result.now.rope == paddock.first_rope and result.now.clover == paddock.clover
+
   rope = paddock.first_rope
   if rope.length() > paddock.reach()
       or paddock.posts.has(rope.goat)
@@ -43,7 +50,31 @@ pub fn Game.slack(self) -> Int {
   @paddock.reach() - @now.rope.length()
 }
 
-pub fn Game.is_finished(self) -> Bool { @now.clover.is_empty() }
+pub fn Game.is_finished(self) -> Bool {
+  claim result == (@now.clover.size == 0)
+
+  @now.clover.is_empty()
+}
+
+// Why the goat can't take this step from where she stands, or none if she can.
+pub spec fn Game.reason_against(self, direction: Direction) -> Refusal? {
+  next = @now.rope.goat.neighbor(direction) else return :in_the_way(:fence)
+  if @paddock.posts.has(next) { return :in_the_way(:post) }
+  if @paddock.ponds.has(next) { return :in_the_way(:pond) }
+
+  needed = @now.rope.pulled_to(next, @paddock.posts).length()
+  if needed > @paddock.rope_length * one_square { :rope_too_short } else { none }
+}
+
+// The goat has gone one square on from `before`, with her rope following as a real one would, and
+// has eaten just what's there.
+pub spec fn Game.is_one_step_on(self, before: Game, direction: Direction) -> Bool {
+  @paddock == before.paddock
+    and before.now.rope.goat.neighbor(direction) == @now.rope.goat
+    and is_real_step(@paddock.posts, before.now.rope, @now.rope)
+    and @now.clover == before.now.clover.filter(patch => patch != @now.rope.goat)
+    and @past == before.past + [before.now]
+}
 
 // Returns the rope after a step, or fails with the reason that the goat can't take it.
 pub fn rope_after_step(paddock: Paddock, rope: Rope, direction: Direction) -> Rope {
