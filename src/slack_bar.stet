@@ -11,6 +11,9 @@ fn filled_eighths(slack: Int, reach: Int, cells: Size) -> Int {
 
   claim 0 <= result <= 8 * cells
 
+  // It's in proportion to the slack, to within an eighth of a cell.
+  claim (result - 1) * reach < 8 * cells * slack <= result * reach
+
   // The bar is only empty when there's no slack at all.
   claim if cells > 0 { (result == 0) == (slack == 0) }
 

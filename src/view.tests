@@ -45,6 +45,58 @@ test "the arrows walk the goat, and Backspace takes back a step" {
   expect player.app.game.now.rope.goat == at(7, 1)
 }
 
+type KeyPress = up | down | left | right | back | restart | next | previous | other
+
+test "each key does just what it's for, and the bar follows" (presses: List<KeyPress>) {
+  var player = Player.new(), expected = App.new()
+  for press in presses {
+    // She walks several squares at a time, so as to get to the end of her rope.
+    for _ in 0..if press is :up | :right { 3 } else { 1 } {
+      key: Text = match press {
+        :up => {
+          expected.walk(:up)
+          arrows("U")
+        }
+        :down => {
+          expected.walk(:down)
+          arrows("D")
+        }
+        :left => {
+          expected.walk(:left)
+          arrows("L")
+        }
+        :right => {
+          expected.walk(:right)
+          arrows("R")
+        }
+        :back => {
+          expected.undo()
+          backspace
+        }
+        :restart => {
+          expected.move_on(0)
+          "R"
+        }
+        :next => {
+          expected.move_on(1)
+          "n"
+        }
+        :previous => {
+          expected.move_on(-1)
+          "p"
+        }
+        :other => "x \r"
+      }
+
+      bar = player.press(key).text().lines()[0]
+      expect player.app == expected
+
+      share = F64(expected.game.slack()) / F64(expected.game.paddock.reach())
+      expect (F64(bar.count("█")) - 78.0 * share).abs() < 1.0
+    }
+  }
+}
+
 test "the bar shrinks as she walks away, and grows as she walks back" {
   var player = Player.new(52, 24)
   expect player.press("").text().lines()[0].count("█") == 40
