@@ -138,6 +138,8 @@ fn Rope.unwind(edit self, edit swing: Swing, posts: [Square]) {
   claim swing.stride() == stride and swing.is_leaving(before, @contacts.size)
   claim agree_up_to(before, self, @contacts.size)
   claim stride.backward().catches(posts, before, @contacts.size)
+
+  // The post that holds the rope loses a coil just if the rope swings back past straight there.
   claim if @contacts.last() is some(last) {
     hinge = @contacts.size
     end = swing.posts_met(last.post, posts).first() else swing.to
@@ -151,6 +153,8 @@ fn Rope.unwind(edit self, edit swing: Swing, posts: [Square]) {
     invariant swing.stride() == stride and swing.is_leaving(before, @contacts.size)
     invariant @stake == before.stake and @contacts.size <= before.contacts.size
     invariant every i in 0..@contacts.size { @contacts[i] == before.contacts[i] }
+
+    // The step back would catch each post that has come loose so far.
     invariant stride.backward().catches(posts, before, @contacts.size)
 
     straight = @arrival()
@@ -201,6 +205,8 @@ fn Rope.wind(edit self, edit swing: Swing, posts: [Square]) {
     invariant swing.stride() == stride and @goat == stride.to
     invariant agree_up_to(before, self, hinge) and stride.is_at(@pivot(), swing.heading)
     invariant every i in hinge..@contacts.size - 1 { @is_caught(stride, posts, i) }
+
+    // Either this is the first swing, about the hinge, or it's about a post that was just caught.
     invariant if @contacts.size == hinge {
       self == before and swing == start
     } else {
@@ -209,6 +215,7 @@ fn Rope.wind(edit self, edit swing: Swing, posts: [Square]) {
         and @has_just_caught(swing, posts)
     }
 
+    // Each pivot is nearer than the last to the line that the goat walks along.
     decreases stride.depth(@pivot())
 
     pivot = @pivot()
@@ -230,14 +237,11 @@ fn Rope.wind(edit self, edit swing: Swing, posts: [Square]) {
     }
 
     if met.is_empty() { return }
-    spec earlier = self
     @catch_on(met, swing.spin)
     proof sweep.catches_in_line(stride, posts, pivot, swing.heading, met, met.size - 1)
     prove every i in hinge..@contacts.size - 1 { @is_caught(stride, posts, i) } by {
       if i >= count {
         sweep.catches_in_line(stride, posts, pivot, swing.heading, met, i - count)
-      } else if i < count - 1 {
-        prove earlier.is_caught(stride, posts, i)
       }
     }
 
@@ -245,6 +249,7 @@ fn Rope.wind(edit self, edit swing: Swing, posts: [Square]) {
   }
 }
 
+// Adds a contact for each post of a line that the rope has met.
 fn Rope.catch_on(edit self, met: [Square], spin: Spin) {
   claim @stake == old @stake and @goat == old @goat
   claim @contacts == old @contacts + met.map(post => Contact { post, spin })
@@ -295,17 +300,8 @@ fn Swing.posts_met(self, pivot: Square, posts: [Square]) -> List<Square> {
     swept.has(post) and every other in swept { @stride().lead(pivot, post, other) >= 0 }
   }
 
-  prove every post in swept {
-    if (every other in swept { @stride().lead(pivot, post, other) >= 0 }) { first.has(post) }
-  }
-
   prove has_no_repeats(swept)
-  prove has_no_repeats(first)
-  spec unsorted = first
   met = first.sorted_by(post => pivot.to(post).length())
-  prove has_no_repeats(met)
-  prove every post in met { unsorted.has(post) }
-  prove every post in unsorted { met.has(post) }
   proof sweep.are_met_first(@stride(), posts, pivot, @heading, swept, met)
   met
 }

@@ -72,10 +72,10 @@ proof fn sweep_reverses(stride: Stride, posts: [Square], before: Rope, after: Ro
     before.corner(hinge + 1),
     after.corner(hinge + 1),
   )
-  prove stride.backward().backward() == stride
+
+  // What was caught comes loose, and what came loose is caught, about the same hinge.
   prove stride.backward().sweeps(posts, after, before, hinge)
   prove stride.depth(after.corner(after.contacts.size)) > 0
-  played_backward(stride)
   swing_is_depth(stride.backward(), after)
 }
 
@@ -84,8 +84,6 @@ proof fn next_corner(stride: Stride, posts: [Square], rope: Rope, hinge: Size, i
   require stride.to == rope.goat, lies_among(rope, posts), stride.catches(posts, rope, hinge)
   require hinge <= i <= rope.contacts.size
   claim stride.runs_to(posts, rope.corner(i), rope.corner(i + 1))
-
-  if i < rope.contacts.size { prove stride.meets(rope.corner(i), rope.corner(i + 1)) }
 }
 
 spec fn Stride.runs_to(self, posts: [Square], a: Square, b: Square) -> Bool {
@@ -107,7 +105,6 @@ proof fn loose_post_is_no_hinge(
   claim stride.coils_made(stride.backward().spin, a, post, first, last) == 0
 
   played_backward(stride)
-  prove stride.lead(a, post, last) > 0
 }
 
 proof fn hinge_is_no_earlier(
@@ -149,11 +146,11 @@ proof fn same_stretch(stride: Stride, posts: [Square], a: Square, b: Square, c: 
 
   depth_falls(stride, a, b)
   depth_falls(stride, a, c)
-  prove stride.lead(a, b, c) == 0
   along_line(stride, a, b, c)
   along_line(stride, a, c, b)
 }
 
+// Two ropes that swing about the same hinge agree on each corner beyond it, in turn.
 proof fn same_corners(
   stride: Stride,
   posts: [Square],
@@ -173,14 +170,14 @@ proof fn same_corners(
 
   if i > hinge {
     same_corners(stride, posts, before, one, other, hinge, i - 1)
-    prove posts.has(one.corner(i))
-    prove i <= other.contacts.size
     prove stride.meets(one.corner(i - 1), one.corner(i))
     prove stride.bends(posts, one.corner(i - 1), one.corner(i), one.corner(i + 1))
     prove stride.bends(posts, one.corner(i - 1), one.corner(i), other.corner(i + 1))
   }
 
   prove one.corner(i) == other.corner(i)
+
+  // From there, each runs to the goat or to a post that it has met, and neither skips the other's.
   next_corner(stride, posts, one, hinge, i)
   next_corner(stride, posts, other, hinge, i)
   same_stretch(stride, posts, one.corner(i), one.corner(i + 1), other.corner(i + 1))
@@ -201,7 +198,6 @@ proof fn sweep_is_unique(
 
   same_corners(stride, posts, before, one, other, hinge, hinge)
   same_corners(stride, posts, before, one, other, hinge, one.contacts.size)
-  same_corners(stride, posts, before, other, one, hinge, other.contacts.size)
   prove every i in 0..one.contacts.size { one.contacts[i] == other.contacts[i] } by {
     if i >= hinge { same_corners(stride, posts, before, one, other, hinge, i) }
   }

@@ -31,7 +31,7 @@ pub proof fn played_backward(stride: Stride) {
 // If each of four headings is no further on than the next, and all are within half a turn, then so
 // are the first and third, and the second and fourth. This is how the order of headings carries
 // over.
-pub proof fn in_turn(spin: Spin, a: Offset, b: Offset, c: Offset, d: Offset) {
+proof fn in_turn(spin: Spin, a: Offset, b: Offset, c: Offset, d: Offset) {
   spec ab = turn(spin, a, b)
   spec bc = turn(spin, b, c)
   spec cd = turn(spin, c, d)
@@ -95,7 +95,7 @@ proof fn shorter(a: Offset, b: Offset) {
 
 // Of two posts that the rope meets together, the nearer to the pivot is further from the goat's
 // line.
-pub proof fn nearer_is_deeper(stride: Stride, pivot: Square, a: Square, b: Square) {
+proof fn nearer_is_deeper(stride: Stride, pivot: Square, a: Square, b: Square) {
   require stride.depth(pivot) > stride.depth(a), stride.depth(pivot) > stride.depth(b)
   require stride.lead(pivot, a, b) == 0, a != b, pivot.to(a).length() <= pivot.to(b).length()
   claim stride.depth(a) > stride.depth(b)
@@ -125,7 +125,7 @@ pub spec fn Stride.passes(self, pivot: Square, heading: Offset, post: Square) ->
   @depth(post) > 0 and turn(@spin, heading, pivot.to(post)) > 0 and @lead(pivot, post, @to) >= 0
 }
 
-pub proof fn passed_post_is_met(stride: Stride, pivot: Square, heading: Offset, post: Square) {
+proof fn passed_post_is_met(stride: Stride, pivot: Square, heading: Offset, post: Square) {
   require stride.is_at(pivot, heading), stride.passes(pivot, heading, post)
   claim stride.meets(pivot, post) and stride.depth(pivot) > stride.depth(post)
   claim turn(stride.spin, heading, pivot.to(stride.to)) > 0
@@ -138,8 +138,8 @@ pub proof fn passed_post_is_met(stride: Stride, pivot: Square, heading: Offset, 
   in_turn(stride.spin, pivot.to(stride.from), heading, pivot.to(post), ahead)
 }
 
-// Returns the position of a post that none of the others comes before.
-pub proof fn earliest(stride: Stride, pivot: Square, heading: Offset, posts: [Square]) {
+// Among posts that are ahead of the rope, there's one that none of the others comes before.
+proof fn earliest(stride: Stride, pivot: Square, heading: Offset, posts: [Square]) {
   require posts.size > 0
   require every post in posts { turn(stride.spin, heading, pivot.to(post)) > 0 }
   claim any first in posts {
@@ -158,10 +158,6 @@ pub proof fn earliest(stride: Stride, pivot: Square, heading: Offset, posts: [Sq
         prove every other in rest { stride.lead(pivot, last, other) >= 0 } by {
           in_turn(stride.spin, heading, pivot.to(last), pivot.to(first), pivot.to(other))
         }
-
-        prove every other in posts { stride.lead(pivot, last, other) >= 0 }
-      } else {
-        prove every other in posts { stride.lead(pivot, first, other) >= 0 }
       }
     }
   }
@@ -220,13 +216,10 @@ pub proof fn are_met_first(
 
   if swept.size > 0 {
     earliest(stride, pivot, heading, swept)
-    prove met.size > 0
-    prove every post in met { stride.lead(pivot, met[0], post) == 0 }
     prove every i in 0..met.size {
       every j in 0..i { stride.depth(met[j]) > stride.depth(met[i]) }
     } by {
       passed_post_is_met(stride, pivot, heading, met[i])
-      passed_post_is_met(stride, pivot, heading, met[j])
       nearer_is_deeper(stride, pivot, met[j], met[i])
     }
 
@@ -255,7 +248,6 @@ proof fn others_stay_ahead(
   claim stride.lead(pivot, met.first() else stride.to, post) >= 0
 
   if met.size > 0 and not stride.passes(pivot, heading, post) {
-    passed_post_is_met(stride, pivot, heading, met[0])
     in_turn(stride.spin, heading, pivot.to(met[0]), pivot.to(stride.to), pivot.to(post))
   }
 }
@@ -297,8 +289,6 @@ proof fn straight_is_ahead(stride: Stride, a: Square, post: Square, c: Square, e
   in_turn(spin, post.to(c), a.to(post), post.to(end), ahead)
   in_turn(spin, a.to(post), post.to(end), post.to(stride.to), ahead)
   in_turn(spin, post.to(stride.from), post.to(c), a.to(post), ahead)
-  prove stride.lead(a, post, stride.from) <= 0 < stride.lead(a, post, stride.to)
-  played_backward(stride)
 }
 
 // A rope that swings back past straight lets go of its post, just as the step back would catch it.
@@ -331,7 +321,6 @@ pub proof fn comes_loose(
     in_turn(stride.spin, post.to(c), a.to(post), post.to(end), post.to(other))
   }
 
-  prove stride.lead(a, post, c) <= 0
   played_backward(stride)
 }
 
@@ -354,7 +343,6 @@ proof fn ends_clear(
   prove every post in posts { not is_between(pivot, post, end) } by {
     along_line(stride, pivot, post, end)
     if is_between(pivot, post, end) {
-      depth_falls(stride, pivot, post)
       same_heading(stride.spin, pivot.to(end), pivot.to(post), stride.from.to(stride.to), heading)
       others_stay_ahead(stride, posts, pivot, heading, met, post)
     }
@@ -376,7 +364,6 @@ pub proof fn swings_freely(
 
   claim stride.swings(posts, hinge, first, end) and is_clear(posts, hinge, end)
 
-  end_is_ahead(stride, posts, hinge, hinge.to(first), met)
   ends_clear(stride, posts, hinge, hinge.to(first), met)
   prove every post in posts {
     if stride.depth(post) > 0 and stride.lead(hinge, first, post) > 0 {
@@ -440,7 +427,6 @@ pub proof fn bends_freely(
   end_is_ahead(stride, posts, post, heading, met)
   depth_falls(stride, a, post)
   same_heading(spin, a.to(post), heading, ahead, post.to(end))
-  prove stride.lead(a, post, end) >= 0
   prove every other in posts {
     if stride.depth(other) > 0 and stride.lead(a, post, other) >= 0 {
       stride.lead(post, end, other) >= 0
@@ -460,7 +446,6 @@ pub proof fn bends_freely(
     prove every other in posts { not is_between(post, other, end) } by {
       along_line(stride, post, other, end)
       same_heading(spin, a.to(post), post.to(end), ahead, post.to(other))
-      prove if is_between(post, other, end) { stride.lead(a, post, other) == 0 }
     }
   }
 }
@@ -537,11 +522,8 @@ pub proof fn catches_in_line(
   passed_post_is_met(stride, pivot, heading, end)
   passed_post_is_met(stride, pivot, heading, post)
   depth_falls(stride, pivot, end)
-  prove stride.lead(pivot, end, a) == 0 and stride.lead(pivot, end, post) == 0
-  prove stride.depth(a) > stride.depth(post) > 0
   same_line(stride, pivot, end, a, post, stride.from)
   same_line(stride, pivot, end, a, post, stride.to)
-  prove stride.meets(a, post)
   if at + 1 < met.size {
     c = met[at + 1]
     prove stride.lead(pivot, end, c) == 0 and stride.depth(post) > stride.depth(c) > 0
@@ -576,8 +558,6 @@ pub proof fn catches_in_line(
 pub proof fn starts_swinging(stride: Stride, pivot: Square) {
   require stride.lead(pivot, stride.from, stride.to) > 0
   claim stride.is_at(pivot, pivot.to(stride.from))
-
-  depth_falls(stride, pivot, stride.from)
 }
 
 // A step that's in line with the last stretch takes it through no post.
