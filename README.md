@@ -18,15 +18,27 @@ The bar at the top is the rope that she has left. If the rope is too short for a
 It's best in color, in a terminal of at least 80 by 24. In a smaller one, the view follows the goat.
 
 ## What's proved
-- The goat is never on a post or in a pond, and the rope that's paid out is never more than she has.
-- A step is refused just when the fence, a post or a pond is in the way, or the rope would be too short, and the rules give that reason. A refused step changes nothing. Any other moves her one square, and she eats just the clover that's there.
-- Taking back a step puts the goat, the rope and the clover as they were.
+These hold for any layout of posts and any walk, and not just in the ten paddocks.
 
-These take the rope's path and its measured length as given, and those are only tested.
+- The rope catches on a post, coils and comes loose just where a thin, taut rope would, even when posts line up. It never runs through a post or sweeps across one. src/sweep.stet says exactly what that means, and it's proved to allow only one rope after each step.
+- The rope that's paid out is its straight stretches, each rounded down to a millionth of a square, and one square for each full coil. The slack is all the rest.
+- Retracing a walk is never refused, and leaves the rope and the slack exactly as they were.
+- The goat is never on a post or in a pond, and the rope that's paid out is never more than she has.
+- A step is refused just when the fence, a post or a pond is in the way, or the rope would be too short. A refused step leaves the goat's square, the rope and the clover as they were. Any other moves her one square, and she eats just the clover that's there.
+- The reason that's handed to the screen is the true one for where she stands. Waiting doesn't change it, and a step that's taken or taken back clears it.
+- Taking back a step puts the goat, the way she faces, the rope and the clover as they were. Restarting or changing the paddock starts it afresh.
+- The number of eighths of a cell to fill in the bar is in proportion to the slack, and is 0 only when there's none.
+
+The proofs stop short of the keys, the timers and the drawing, which are only tested. They're about calls that return, so they don't rule out a panic, though working out the rope is proved never to loop forever. That src/sweep.stet describes a real rope is checked by the first test below.
 
 ## What's tested
-- In all ten paddocks, for every step from every way that the rope can lie: the rope goes around the posts as a real one would, by a separate model, and walking back leaves it exactly as it was. The same is tried on random walks among random posts, where its length is checked too.
-- Every paddock can be finished. Since every step can be walked back, that holds wherever she has wandered.
-- The screen and the keys, including how each refusal looks, and that the rope's line passes on the right side of each post.
+- In all ten paddocks, for every step from every way that the rope can lie, the rope goes around the posts as a real one would, by a separate model. The same is tried on random walks among random posts.
+- Every paddock can be finished from its start. Since any walk can be retraced, that holds wherever she has wandered.
+- Every paddock after the first is a puzzle. It has a patch of clover where a walk that's at most four steps longer than the best one runs out of rope, just because it passes a post on the wrong side.
+- All through the solution of each paddock, at three sizes of screen, the goat, the posts, the ponds and the uneaten clover are drawn in their own squares and no others. The rope's line passes on the right side of each post, however the rope lies.
+- By one route to each square of each paddock, finished or not, every refused step puts red on the rope or around what's in the way, and nowhere else in the paddock.
+- In true color, 256 colors and 16, that red is red, nothing else looks like it, and what's in the paddock stands out from the grass. This goes by xterm's colors, which a terminal's theme may change.
+- What each key does, the bar on the screen, and the move to the next paddock.
 
-That a paddock's picture is well formed is checked when the program is built, and that the goat may stand where she starts is checked when the paddock opens.
+## What's checked as it runs
+That each paddock's picture is well formed, with the goat beside her stake, is checked when the program is built. That she may stand where she starts is checked when the paddock opens.

@@ -1,5 +1,5 @@
-// What a real rope does in one step, for the claims in rope.stet. None of this runs, and it shares
-// no arithmetic with the code that it judges.
+// What a real rope does in one step, for the claims in rope.stet. None of this runs, and it has
+// its own test of which side a post is on, so that a slip in the code's can't change both.
 //
 // The rope before a step and the rope after it are the same as far as one corner, the hinge. Beyond
 // that, the old rope's posts have come loose, the new rope's have been caught, and there's no post
