@@ -68,7 +68,7 @@ fn expect_squares_as_they_are(app: App, cells: (Size, Size)) {
   }
 }
 
-test "all through each paddock, the goat, posts, ponds and uneaten clover show just where they are" {
+test "all through each paddock, the goat, posts, ponds and clover show just where they are" {
   var app = App.new(each(0..paddocks.size))
   cells = each(scene_sizes)
   for direction in shortest_walk(app.game.paddock) else panic("a paddock can't be finished") {
