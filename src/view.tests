@@ -45,6 +45,12 @@ test "the arrows walk the goat, and Backspace takes back a step" {
   expect player.app.game.now.rope.goat == at(7, 1)
 }
 
+test "Backspace takes back a step on a terminal that sends it as Ctrl-H" {
+  var player = Player.new()
+  player.press(arrows("UU") + "\x08")
+  expect player.app.game.now.rope.goat == at(5, 2)
+}
+
 type KeyPress = up | down | left | right | back | restart | next | previous | other
 
 test "each key does just what it's for, and the bar follows" (presses: List<KeyPress>) {
