@@ -53,48 +53,41 @@ test "Backspace takes back a step on a terminal that sends it as Ctrl-H" {
 
 type KeyPress = up | down | left | right | back | restart | next | previous | other
 
-test "each key does just what it's for, and the bar follows" (presses: List<KeyPress>) {
+// The ways in which terminals send each key. They differ by make and by mode, and with Caps Lock.
+table spellings(press: KeyPress) -> List<Text> {
+  :up       => ["\x1b[A", "\x1bOA"]
+  :down     => ["\x1b[B", "\x1bOB"]
+  :right    => ["\x1b[C", "\x1bOC"]
+  :left     => ["\x1b[D", "\x1bOD"]
+  :back     => ["\x7f", "\x08"]
+  :restart  => ["r", "R"]
+  :next     => ["n", "N"]
+  :previous => ["p", "P"]
+  :other    => ["x \r", "h", "H"]
+}
+
+test "each key does just what it's for, however it's sent, and the bar follows" (
+  presses: List<(KeyPress, u8)>,
+) {
   var player = Player.new(), expected = App.new()
-  for press in presses {
+  for (press, spelling) in presses {
+    keys = spellings(press)
+
     // She walks several squares at a time, so as to get to the end of her rope.
     for _ in 0..if press is :up | :right { 3 } else { 1 } {
-      key: Text = match press {
-        :up => {
-          expected.walk(:up)
-          arrows("U")
-        }
-        :down => {
-          expected.walk(:down)
-          arrows("D")
-        }
-        :left => {
-          expected.walk(:left)
-          arrows("L")
-        }
-        :right => {
-          expected.walk(:right)
-          arrows("R")
-        }
-        :back => {
-          expected.undo()
-          backspace
-        }
-        :restart => {
-          expected.move_on(0)
-          "R"
-        }
-        :next => {
-          expected.move_on(1)
-          "n"
-        }
-        :previous => {
-          expected.move_on(-1)
-          "p"
-        }
-        :other => "x \r"
+      match press {
+        :up => expected.walk(:up)
+        :down => expected.walk(:down)
+        :left => expected.walk(:left)
+        :right => expected.walk(:right)
+        :back => expected.undo()
+        :restart => expected.move_on(0)
+        :next => expected.move_on(1)
+        :previous => expected.move_on(-1)
+        :other => {}
       }
 
-      bar = player.press(key).text().lines()[0]
+      bar = player.press(keys[Int(spelling) % keys.size]).text().lines()[0]
       expect player.app == expected
 
       share = F64(expected.game.slack()) / F64(expected.game.paddock.reach())
