@@ -8,7 +8,7 @@ A puzzle for children, in the terminal. Walk the goat to all of her clover. Her 
 | Key | What it does |
 |-|-|
 | Arrows | Walk one square |
-| Backspace | Take back a step |
+| Backspace, Ctrl-H | Take back a step |
 | R | Start this paddock again |
 | N, P | Go to the next or the previous paddock |
 | Q | Quit |

@@ -43,11 +43,16 @@ fn handle_keys(edit app: App) {
   if ui.is_pressed(:down) { app.walk(:down) }
   if ui.is_pressed(:left) { app.walk(:left) }
   if ui.is_pressed(:right) { app.walk(:right) }
-  if ui.is_pressed(:backspace) { app.undo() }
+  if is_backspace_pressed() { app.undo() }
   if is_letter_pressed('r', 'R') { app.move_on(0) }
   if is_letter_pressed('n', 'N') { app.move_on(1) }
   if is_letter_pressed('p', 'P') { app.move_on(-1) }
   if is_letter_pressed('q', 'Q') { ui.quit() }
+}
+
+// Some terminals send Ctrl-H for that key.
+fn is_backspace_pressed() -> Bool {
+  ui.is_pressed(:backspace) or ui.is_pressed(:char('h'), mods: :ctrl)
 }
 
 // A child may well have left Caps Lock on.
