@@ -231,3 +231,21 @@ test "a post still shows when a rope that's too short is coiled around it" {
   app = after("URRRDDLLUURRDDLLUURRDDRR", paddock_index: 4)
   expect app.is_straining() and shows(app, at(5, 3), :bark)
 }
+
+// Returns the last paddock after a walk that starts from her last bite, at (0, 0).
+fn after_winning(walk: Str) -> App {
+  after("DRRRRUURRUURRLLDDDDLLLLUUUURRUURRRLLLLLLLL" + walk, paddock_index: paddocks.size - 1)
+}
+
+test "the trophy doesn't hide the post or the pond that's in her way" {
+  (walk, square, paint) =
+    each(("RRRRRDDLLDDDDRRUURU", at(6, 3), Paint.bark), ("RRRRRDDR", at(6, 2), Paint.water))
+  app = after_winning(walk)
+  expect app.game.is_finished() and shows(app, square, paint)
+}
+
+test "the trophy doesn't hide a rope that's too short, even on a small screen" {
+  app = after_winning("RRRRRDDLLDDLLUUUURRRRDDLLDDD")
+  expect app.game.is_finished() and app.is_straining()
+  expect not Scene.new(app, (20, 8)).red_pixels().is_empty()
+}
