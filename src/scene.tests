@@ -82,17 +82,17 @@ test "all through each paddock, the goat, posts, ponds and clover show just wher
   expect_squares_as_they_are(app, cells)
 }
 
-// Returns the game after each step that's refused, from each square that she can get to.
+// Returns the game after each step that's refused, from each way that the rope can lie.
 fn every_refusal(start: App) -> List<(App, Refusal, Direction)> {
   var refusals = List<(App, Refusal, Direction)>()
-  var seen = Set.of([start.game.now.rope.goat]), waiting: List<App> = [start]
+  var seen = Set.of([start.game.now.rope]), waiting: List<App> = [start]
   while waiting.pop() is some(before) {
     for direction in Direction.all {
       var app = copy before
       app.walk(direction)
       if app.mood is :stopped(refusal, _) {
         refusals.push((app, refusal, direction))
-      } else if seen.add(app.game.now.rope.goat) {
+      } else if seen.add(app.game.now.rope) {
         waiting.push(app)
       }
     }
@@ -125,6 +125,18 @@ fn Scene.expect_red_box(self, left: Int, top: Int, width: Int, height: Int) {
   expect Set.of(red.map(pixel => pixel.1)).size >= height * 3 / 4
 }
 
+// Expects the white middle of a red rope to show all along `line`, except where the goat covers it.
+fn Scene.expect_whole_rope(self, line: [Point], goat: Square) {
+  var middle = Picture.new(@picture.width, @picture.height / 2, :grass)
+  for i in 1..line.size { middle.line(line[i - 1], line[i], 1, :rope) }
+  middle.dot(@field.middle_of(goat), 2 * @field.square_size(), :grass)
+  for y in 0..middle.height {
+    for x in 0..middle.width {
+      if middle.at(x, y) == :rope { expect @picture.at(x, y) == :white }
+    }
+  }
+}
+
 fn expect_refusal_shown(app: App, refusal: Refusal, direction: Direction, cells: (Size, Size)) {
   scene = Scene.new(app, cells)
   (field, rope) = (scene.field, app.game.now.rope)
@@ -133,6 +145,14 @@ fn expect_refusal_shown(app: App, refusal: Refusal, direction: Direction, cells:
       square = at(rope.goat.x + direction.dx, rope.goat.y + direction.dy)
       (left, top, width, height) = field.bounds_of(square)
       scene.expect_red_box(left, top, width, height)
+
+      // What's in the box can be seen.
+      paint: Paint = match refusal {
+        :in_the_way(:pond) => :water
+        else => if square == rope.stake { :iron } else { :bark }
+      }
+
+      expect scene.pixels_of(paint, square) > 0
     }
     :in_the_way(:fence) => match direction {
       :up => scene.expect_red_box(field.left, field.top, field.width, 0)
@@ -141,8 +161,10 @@ fn expect_refusal_shown(app: App, refusal: Refusal, direction: Direction, cells:
       :right => scene.expect_red_box(field.left + field.width, field.top, 0, field.height)
     }
     :rope_too_short => {
-      // The red follows the rope, and reaches back to the stake.
       line = trace_rope(rope, app.game.paddock.posts).map(point => field.locate(point))
+      scene.expect_whole_rope(line, rope.goat)
+
+      // The red follows the rope, and reaches back to the stake.
       var near_rope = Picture.new(cells.0, cells.1, :grass)
       for i in 1..line.size {
         near_rope.line(line[i - 1], line[i], field.square_size() / 2, :rope)
@@ -157,13 +179,19 @@ fn expect_refusal_shown(app: App, refusal: Refusal, direction: Direction, cells:
   }
 }
 
-test "in every paddock, red marks what refused a step and nothing else, even once it's finished" {
-  var start = App.new(each(0..paddocks.size))
-  if each(false, true) {
-    walk = shortest_walk(start.game.paddock) else panic("a paddock can't be finished")
-    for direction in walk { start.walk(direction) }
+fn start_of(paddock_index: PaddockIndex, is_finished: Bool) -> App {
+  var app = App.new(paddock_index)
+  if is_finished {
+    walk = shortest_walk(app.game.paddock) else panic("a paddock can't be finished")
+    for direction in walk { app.walk(direction) }
   }
 
+  app
+}
+
+test "in every paddock, finished or not, what refused a step is in view and alone has red on it" {
+  set_time_limit(120s)
+  start = start_of(each(0..paddocks.size), is_finished: each(false, true))
   cells = each(scene_sizes[..2])
   expect Scene.new(start, cells).red_pixels().is_empty()
   for (refused, refusal, direction) in every_refusal(start) {
@@ -176,8 +204,10 @@ test "in every paddock, red marks what refused a step and nothing else, even onc
 }
 
 test "on a screen too small for the paddock, the red is still in view" {
-  for (app, _, _) in every_refusal(App.new(each(0..paddocks.size))) {
-    expect not Scene.new(app, (40, 10)).red_pixels().is_empty()
+  start = start_of(each(0..paddocks.size), is_finished: each(false, true))
+  cells = each((40, 10), (20, 8))
+  for (app, _, _) in every_refusal(start) {
+    expect not Scene.new(app, cells).red_pixels().is_empty()
   }
 }
 
