@@ -23,5 +23,5 @@
 - Taking back a step turns her to face the way that she did. She stands calmly then, even if she was chewing or had just been stopped.
 - Clover that she has eaten stays eaten when she walks back, but returns if the step is taken back.
 - Backspace goes back as far as the start of the paddock. R, N and P can't be taken back.
-- A finished paddock shows hearts for three seconds, and then the next one starts. Taking back the last bite in that time keeps her there. The last paddock shows a trophy and stays, and N goes from it to the first. She can walk on in a finished paddock, and a refusal still shows there.
+- A finished paddock shows hearts for three seconds, and then the next one starts. Taking back the last bite in that time keeps her there. The last paddock shows a trophy and stays, and N goes from it to the first. She can walk on in a finished paddock, and whatever refuses a step there is drawn in front of the hearts and the trophy.
 - Nothing is saved, so the game always opens at the first paddock.

@@ -36,7 +36,7 @@ The proofs stop short of the keys, the timers and the drawing, which are only te
 - Every paddock can be finished from its start. Since any walk can be retraced, that holds wherever she has wandered.
 - Every paddock after the first is a puzzle. It has a patch of clover where a walk that's at most four steps longer than the best one runs out of rope, just because it passes a post on the wrong side.
 - All through the solution of each paddock, at three sizes of screen, the goat, the posts, the ponds and the uneaten clover are drawn in their own squares and no others. The rope's line passes on the right side of each post, however the rope lies.
-- By one route to each square of each paddock, finished or not, every refused step puts red on the rope or around what's in the way, and nowhere else in the paddock.
+- In each paddock, finished or not, and however the rope lies, every refused step puts red on the rope or around what's in the way, and nowhere else in the paddock. What's marked can be seen.
 - In true color, 256 colors and 16, that red is red, nothing else looks like it, and what's in the paddock stands out from the grass. This goes by xterm's colors, which a terminal's theme may change.
 - What each key does, the bar on the screen, and the move to the next paddock.
 

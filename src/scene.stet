@@ -23,28 +23,16 @@ pub fn paint_scene(app: App, cells_across: Size, cells_down: Size) -> Picture {
     sprites.clover.paint(edit picture, field.middle_of(patch), field.square_size())
   }
 
-  // Whatever stopped the goat is marked in red and white. The two marks differ in shape, so that
-  // they can be told apart without color. The red goes under the posts, which are likely to blame.
-  if app.is_straining() {
-    paint_rope(edit picture, field, app.game, stroke(field) + 2, :alarm)
-  }
-
-  for post in app.game.paddock.posts {
-    paint_post(edit picture, field, post, is_stake: post == app.game.now.rope.stake)
-  }
-
-  paint_rope(
-    edit picture,
-    field,
-    app.game,
-    stroke(field),
-    if app.is_straining() { :white } else { :rope },
-  )
-
-  // She can walk on in a finished paddock, so the box goes on top of the hearts and the trophy.
+  paint_posts(edit picture, field, app.game.paddock)
+  paint_rope(edit picture, field, app.game, stroke(field), :rope)
   if app.game.is_finished() { celebrate(edit picture, field, app) }
+
+  // Whatever stopped the goat is marked in red and white. The two marks differ in shape, so that
+  // they can be told apart without color. She can walk on in a finished paddock, so each paints
+  // what it marks again, on top of the hearts and the trophy.
+  if app.is_straining() { mark_rope(edit picture, field, app.game) }
   if app.mood is :stopped(:in_the_way(_), direction) {
-    mark_obstacle(edit picture, field, app.game.now.rope.goat, direction)
+    mark_obstacle(edit picture, field, app.game, direction)
   }
 
   paint_goat(edit picture, field, app)
@@ -69,21 +57,28 @@ fn paint_fence(edit picture: Picture, field: Field) {
 
 fn paint_ground(edit picture: Picture, field: Field, paddock: Paddock) {
   for y in 0..rows {
-    for x in 0..columns {
-      square = Square { x, y }
-      (left, top, width, height) = field.bounds_of(square)
-      if paddock.ponds.has(square) {
-        picture.fill(left, top, width, height, :water)
-        picture.fill(left + width / 6, top + height / 4, width / 3, 1, :ripple)
-        picture.fill(left + width / 2, top + height * 3 / 4, width / 3, 1, :ripple)
-      } else {
-        picture.fill(left, top, width, height, if (x + y) % 2 == 0 { :grass } else { :pale_grass })
-      }
-    }
+    for x in 0..columns { paint_square(edit picture, field, paddock, Square { x, y }) }
   }
 }
 
-fn paint_post(edit picture: Picture, field: Field, post: Square, is_stake: Bool) {
+fn paint_square(edit picture: Picture, field: Field, paddock: Paddock, square: Square) {
+  (left, top, width, height) = field.bounds_of(square)
+  if paddock.ponds.has(square) {
+    picture.fill(left, top, width, height, :water)
+    picture.fill(left + width / 6, top + height / 4, width / 3, 1, :ripple)
+    picture.fill(left + width / 2, top + height * 3 / 4, width / 3, 1, :ripple)
+  } else {
+    grass: Paint = if (square.x + square.y) % 2 == 0 { :grass } else { :pale_grass }
+    picture.fill(left, top, width, height, grass)
+  }
+}
+
+fn paint_posts(edit picture: Picture, field: Field, paddock: Paddock) {
+  for post in paddock.posts { paint_post(edit picture, field, paddock, post) }
+}
+
+fn paint_post(edit picture: Picture, field: Field, paddock: Paddock, post: Square) {
+  is_stake = post == paddock.first_rope.stake
   radius = post_radius * F64(field.square_size())
   picture.disc(field.middle_of(post), radius, if is_stake { :iron } else { :bark })
   picture.disc(field.middle_of(post), radius * 0.6, if is_stake { :black } else { :wood })
@@ -97,14 +92,26 @@ fn paint_rope(edit picture: Picture, field: Field, game: Game, thickness: Int, p
   for i in 1..line.size { picture.line(line[i - 1], line[i], thickness, paint) }
 }
 
+// Turns the rope white, with red edges. The red goes under the posts, which are likely to blame.
+fn mark_rope(edit picture: Picture, field: Field, game: Game) {
+  paint_rope(edit picture, field, game, stroke(field) + 2, :alarm)
+  paint_posts(edit picture, field, game.paddock)
+  paint_rope(edit picture, field, game, stroke(field), :white)
+}
+
 // Puts a box around the square that the goat bumped into, or around that side of the fence.
-fn mark_obstacle(edit picture: Picture, field: Field, goat: Square, direction: Direction) {
-  thickness = stroke(field)
-  (left, top, width, height) = match goat.neighbor(direction) {
-    some(square) => field.bounds_of(square)
+fn mark_obstacle(edit picture: Picture, field: Field, game: Game, direction: Direction) {
+  (left, top, width, height) = match game.now.rope.goat.neighbor(direction) {
+    some(square) => {
+      paint_square(edit picture, field, game.paddock, square)
+      if game.paddock.posts.has(square) { paint_post(edit picture, field, game.paddock, square) }
+      paint_rope(edit picture, field, game, stroke(field), :rope)
+      field.bounds_of(square)
+    }
     none => side_of_fence(field, direction)
   }
 
+  thickness = stroke(field)
   picture.box(left, top, width, height, thickness, :white)
   picture.box(
     left - thickness,

@@ -1,6 +1,7 @@
 import ./app { PaddockIndex }
 import ./game { Refusal }
 import ./layouts { paddocks }
+import ./picture { nearest }
 import ./solver { shortest_walk }
 import ./walks { at, steps }
 
@@ -146,13 +147,15 @@ fn expect_refusal_shown(app: App, refusal: Refusal, direction: Direction, cells:
       (left, top, width, height) = field.bounds_of(square)
       scene.expect_red_box(left, top, width, height)
 
-      // What's in the box can be seen.
-      paint: Paint = match refusal {
-        :in_the_way(:pond) => :water
-        else => if square == rope.stake { :iron } else { :bark }
+      // What's in the box can be seen. A rope that's wound around a post may cover its bark.
+      if refusal is :in_the_way(:pond) {
+        expect scene.pixels_of(:water, square) > 0
+      } else if square == rope.stake {
+        expect scene.pixels_of(:iron, square) > 0
+      } else {
+        middle = field.middle_of(square)
+        expect scene.picture.at(nearest(middle.x), nearest(middle.y)) == :wood
       }
-
-      expect scene.pixels_of(paint, square) > 0
     }
     :in_the_way(:fence) => match direction {
       :up => scene.expect_red_box(field.left, field.top, field.width, 0)
