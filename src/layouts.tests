@@ -20,6 +20,10 @@ test "every paddock can be finished" {
   expect game.is_finished()
 }
 
+test "every paddock has a few patches of clover" {
+  expect paddocks[each(0..paddocks.size)].clover.size >= 2
+}
+
 test "each paddock takes a few more steps than the last" {
   expect paddocks.map(paddock => solution(paddock).size) == [6, 6, 9, 16, 19, 26, 29, 33, 37, 42]
 }
