@@ -3,7 +3,8 @@
 ## Open questions about the spec
 - **How thick is a post?** The rope is measured from the middle of one post to the middle of the next, as if posts were very thin. But a real rope runs out if you keep circling one post, so each full coil also uses one square of rope.
 - **Does the stake catch the rope?** The rope is tied to a ring that turns, so circling the stake on a straight rope winds nothing. If the rope comes back past the stake from another post, the stake catches it like any post.
-- **Must every paddock have a trick, and a few patches?** The first has no post, since it only teaches walking and how far a rope goes. The second and third have just one patch, so that there's one choice to make.
+- **Must every paddock have a trick?** The first has no post, since it only teaches walking and how far a rope goes.
+- **How many patches are a few?** Every paddock has two or three.
 
 ## Rules that must always hold
 1. The rope catches on a post, and comes loose from it, just where a real one would, even when posts line up. It never passes through a post.

@@ -33,7 +33,7 @@ The proofs stop short of the keys, the timers and the drawing, which are only te
 
 ## What's tested
 - In all ten paddocks, for every step from every way that the rope can lie, the rope goes around the posts as a real one would, by a separate model. The same is tried on random walks among random posts.
-- Every paddock can be finished from its start. Since any walk can be retraced, that holds wherever she has wandered.
+- Every paddock has at least two patches of clover, and can be finished from its start. Since any walk can be retraced, it can be finished wherever she has wandered.
 - Every paddock after the first is a puzzle. It has a patch of clover where a walk that's at most four steps longer than the best one runs out of rope, just because it passes a post on the wrong side.
 - All through the solution of each paddock, at three sizes of screen, the goat, the posts, the ponds and the uneaten clover are drawn in their own squares and no others. The rope's line passes on the right side of each post, however the rope lies.
 - In each paddock, finished or not, and however the rope lies, every refused step puts red on the rope or around what's in the way, and nowhere else in the paddock. What's marked can be seen.

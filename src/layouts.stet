@@ -16,7 +16,7 @@ pub const paddocks: List<Paddock> = [
   Paddock.from_picture(6, """
     .............
     .............
-    ......o......
+    .....*o......
     ...SG.~......
     ......~......
     ........*....
@@ -28,7 +28,7 @@ pub const paddocks: List<Paddock> = [
     ......o..*...
     ......~......
     ...SG.~......
-    ......o......
+    .....*o......
     .............
     .............
     """),

@@ -3,7 +3,7 @@ import ./grid { Direction, Square }
 import ./real_rope { Route }
 import ./rope { Rope }
 import ./solver { shortest_walk, shortest_wrong_walk }
-import ./walks { steps }
+import ./walks { at, steps }
 
 fn solution(paddock: Paddock) -> List<Direction> {
   shortest_walk(paddock) else panic("a paddock can't be finished")
@@ -25,7 +25,7 @@ test "every paddock has a few patches of clover" {
 }
 
 test "each paddock takes a few more steps than the last" {
-  expect paddocks.map(paddock => solution(paddock).size) == [6, 6, 9, 16, 19, 26, 29, 33, 37, 42]
+  expect paddocks.map(paddock => solution(paddock).size) == [6, 8, 11, 16, 19, 26, 29, 33, 37, 42]
 }
 
 // Going a long way around would use up any rope, so a wrong way only counts if a child might try
@@ -50,7 +50,7 @@ test "after the first paddock, the side on which she passes a post decides if sh
 }
 
 test "a paddock whose rope is long enough for either side isn't a puzzle" {
-  (paddock, patch) = (paddocks[1], paddocks[1].clover[0])
+  (paddock, patch) = (paddocks[1], at(8, 5))
   expect tempting_wrong_walk(paddock, patch) == steps("UURRRDDDDR")
   expect tempting_wrong_walk(Paddock { ..paddock, rope_length: 7 }, patch) is none
 }
