@@ -56,6 +56,9 @@ pub fn App.walk(edit self, direction: Direction) {
       and @mood == if before.now.clover.has(@game.now.rope.goat) { Mood.eating } else { Mood.calm }
   }
 
+  // She turns toward a step to either side, even one that's refused.
+  claim @faces_left == if direction.dx == 0 { old @faces_left } else { direction.dx < 0 }
+
   outcome = @game.step(direction)
   if outcome is not :refused(_) { @faced_left.push(@faces_left) }
   if direction is :left | :right { @faces_left = direction == :left }

@@ -248,6 +248,25 @@ test "a fence that's in the way turns red, and the rope stays as it was" {
   expect shows(app, rope, :rope) and not shows(app, rope, :alarm)
 }
 
+test "she's drawn facing the way that she last went sideways" {
+  // The second pair of walks ends on clover.
+  (walk, side) = each(("URU", 1), ("ULU", -1), ("URR", 1), ("RRRUL", -1))
+  app = after(walk)
+  scene = Scene.new(app, each(scene_sizes))
+  middle = scene.field.middle_of(app.game.now.rope.goat)
+  (x, y, radius) = (nearest(middle.x), nearest(middle.y), scene.field.square_size() / 2)
+
+  // Her eye is all that's black.
+  var eye = List<Int>()
+  for row in y - radius..y + radius {
+    for column in x - radius..x + radius {
+      if scene.picture.at(column, row) == :black { eye.push(column) }
+    }
+  }
+
+  expect not eye.is_empty() and eye.all(column => (column - x).sign() == side)
+}
+
 test "she eats with clover in her mouth and a heart above her, and then the patch is gone" {
   var app = after("RRU")
   for _ in 0..4 {
