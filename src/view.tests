@@ -2,7 +2,7 @@
 import random
 import extra/tui { Frame, Run }
 import ./app { PaddockIndex }
-import ./eye { is_red }
+import ./eye { are_distinct, is_red }
 import ./solver { shortest_walk }
 import ./walks { at }
 
@@ -101,6 +101,13 @@ test "the bar shrinks as she walks away, and grows as she walks back" {
   expect player.press("").text().lines()[0].count("█") == 40
   expect player.press(arrows("RRR")).text().lines()[0].count("█") == 10
   expect player.press(arrows("LL")).text().lines()[0].count("█") == 30
+}
+
+test "with any number of colors, the bar stands out from what's behind it" {
+  var player = Player { ..Player.new(), palette: each(ColorSupport.true_color, :ansi256, :ansi16) }
+  bar = player.press(arrows(each("", "DRRRR"))).runs()[0]
+  expect bar.any(run => run.text.contains("█"))
+  expect bar.all(run => are_distinct(run.style.color, run.style.background))
 }
 
 test "she tugs at a rope that's too short, and the bar shows it, until the next key" {
