@@ -1,9 +1,10 @@
 # Notes
 
 ## Open questions about the spec
-- **How thick is a post?** The rope is measured from the middle of one post to the middle of the next, as if posts were very thin. But a real rope runs out if you keep circling one post, so each full coil also uses one square of rope.
+- **How thick is a post?** The rope is measured from the middle of one post to the middle of the next, as if posts were very thin. But a real rope runs out if you keep circling one post, so each full coil also uses one square of rope. That's charged all at once, on the step that completes the coil, which can be refused even though it takes her nearer the post. Only the fifth paddock has rope enough for a coil to matter. Charging for each bend by its angle would be smoother, but would change how far she reaches around every post.
 - **Does the stake catch the rope?** The rope is tied to a ring that turns, so circling the stake on a straight rope winds nothing. If the rope comes back past the stake from another post, the stake catches it like any post.
 - **Must every paddock have a trick?** The first has no post, since it only teaches walking and how far a rope goes.
+- **Does it have to work with no colors?** It's playable, but the trophy then hides the goat and a refusal's mark, if she walks in front of it.
 - **How many patches are a few?** Every paddock has two or three.
 
 ## Rules that must always hold

@@ -24,7 +24,7 @@ These hold for any layout of posts and any walk, and not just in the ten paddock
 - The rope that's paid out is its straight stretches, each rounded down to a millionth of a square, and one square for each full coil. The slack is all the rest.
 - Retracing a walk is never refused, and leaves the rope and the slack exactly as they were.
 - The goat is never on a post or in a pond, and the rope that's paid out is never more than she has.
-- A step is refused just when the fence, a post or a pond is in the way, or the rope would be too short. A refused step leaves the goat's square, the rope and the clover as they were. Any other moves her one square, and she eats just the clover that's there.
+- A step is refused just when the fence, a post or a pond is in the way, or the rope would be too short, counting its coils. A refused step leaves the goat's square, the rope and the clover as they were. Any other moves her one square, and she eats just the clover that's there.
 - The reason that's handed to the screen is the true one for where she stands. Waiting doesn't change it, and a step that's taken or taken back clears it.
 - Taking back a step puts the goat, the way she faces, the rope and the clover as they were. Restarting or changing the paddock starts it afresh.
 - The number of eighths of a cell to fill in the bar is in proportion to the slack, and is 0 only when there's none.
@@ -38,7 +38,7 @@ The proofs stop short of the keys, the timers and the drawing, which are only te
 - All through the solution of each paddock, at three sizes of screen, the goat, the posts, the ponds and the uneaten clover are drawn in their own squares and no others. The rope's line passes on the right side of each post, however the rope lies.
 - In each paddock, finished or not, and however the rope lies, every refused step puts red on the rope or around what's in the way, and nowhere else in the paddock. What's marked can be seen.
 - In true color, 256 colors and 16, that red is red, nothing else looks like it, and what's in the paddock stands out from the grass. This goes by xterm's colors, which a terminal's theme may change.
-- What each key does, the bar on the screen, and the move to the next paddock.
+- What each key does, the way the goat is drawn facing, the bar on the screen, and the move to the next paddock.
 
 ## What's checked as it runs
 That each paddock's picture is well formed, with the goat beside her stake, is checked when the program is built. That she may stand where she starts is checked when the paddock opens.
