@@ -1,11 +1,7 @@
 # Notes
 
 ## Open questions about the spec
-- **How thick is a post?** The rope is measured from the middle of one post to the middle of the next, as if posts were very thin. But a real rope runs out if you keep circling one post, so each full coil also uses one square of rope. That's charged all at once, on the step that completes the coil, which can be refused even though it takes her nearer the post. Only the fifth paddock has rope enough for a coil to matter. Charging for each bend by its angle would be smoother, but would change how far she reaches around every post.
-- **Does the stake catch the rope?** The rope is tied to a ring that turns, so circling the stake on a straight rope winds nothing. If the rope comes back past the stake from another post, the stake catches it like any post.
-- **Must every paddock have a trick?** The first has no post, since it only teaches walking and how far a rope goes.
-- **Does it have to work with no colors?** It's playable, but the trophy then hides the goat and a refusal's mark, if she walks in front of it.
-- **How many patches are a few?** Every paddock has two or three.
+- **When has the rope come off a post?** A hint marks a post only if the rope will stop touching it. So a post isn't marked if the way just unwinds one of its coils and leaves the rope on it, or just straightens the rope against it. It is marked if the rope comes off and then catches on it again before the bite.
 
 ## Rules that must always hold
 1. The rope catches on a post, and comes loose from it, just where a real one would, even when posts line up. It never passes through a post.
@@ -15,15 +11,35 @@
 5. Taking back a step puts everything as it was before that step.
 6. Every paddock can be finished, wherever I've wandered.
 7. Every paddock after the first is a puzzle. It has clover that I reach if I pass a post on one side, and can't reach by a walk that's nearly as short but passes on the other.
+8. Wherever I've wandered, following the hints is never refused, and finishes the paddock in the fewest steps possible from there.
+9. The arrows that I see are always the right ones for where the goat stands now.
+10. Asking for a hint never changes the goat's square, her rope, the clover or which steps are allowed.
+11. The game can be played with no colors.
 
 ## Other rules
 - Every paddock is 13 squares by 7, whatever the terminal, so resizing never changes a puzzle. The squares grow to fill the screen, and a hedge fills what's left if they'd be stretched by more than a third.
+- The first paddock has no post, since it only teaches walking. Every paddock has two or three patches of clover.
+- The rope is measured from the middle of one post to the middle of the next. A full coil also uses one square of rope, all at once, on the step that completes it.
+- The rope is tied to a ring that turns, so circling the stake on a straight rope winds nothing. If the rope comes back past the stake from another post, the stake catches it like any post.
 - The goat steps over her own rope. The stake is in her way like a post.
 - A step that uses the very last of the rope is allowed.
 - If something is in the way and the rope is too short as well, it's the thing in the way that's shown.
+- When the fence is in the way, only the piece in front of her is marked.
 - The reason for a refusal stays on the screen until the next step or Backspace. A refused step isn't one that Backspace takes back.
 - Taking back a step turns her to face the way that she did. She stands calmly then, even if she was chewing or had just been stopped.
 - Clover that she has eaten stays eaten when she walks back, but returns if the step is taken back.
 - Backspace goes back as far as the start of the paddock. R, N and P can't be taken back.
-- A finished paddock shows hearts for three seconds, and then the next one starts. Taking back the last bite in that time keeps her there. The last paddock shows a trophy and stays, and N goes from it to the first. She can walk on in a finished paddock, and whatever refuses a step there is drawn in front of the hearts and the trophy.
+- A finished paddock shows hearts for three seconds, and then the next one starts. Taking back the last bite in that time keeps her there. The last paddock stays, and N goes from it to the first. It shows a large trophy with its hearts. After the three seconds the hearts go, and the trophy shrinks to the bottom right square, which she and her rope can't reach. She can walk on in a finished paddock, and whatever refuses a step there is drawn in front of the hearts and the trophy.
+- With 256 colors or 16, the grass is one plain green.
 - Nothing is saved, so the game always opens at the first paddock.
+
+### Hints
+- The way is the shortest walk that eats all the remaining clover, from where she stands and as her rope lies. Between equal walks, the first step that differs decides, in the order up, down, left, right.
+- H shows the way's next three steps, or fewer if the next bite comes sooner. If the arrows stop short of that bite, H extends them to it. If they reach it, H hides them. In a finished paddock H does nothing. It answers within a tenth of a second.
+- Each step is an arrow on the square that it leads to, pointing like the key to press, and the first stands out. Where the way enters a square twice, the earlier arrow shows. No arrow covers the goat, and clover under one is still plainly clover.
+- While arrows show, a post or the stake is marked just if the rope is bent around it now, and will come off it on the way to that bite. A rope that runs straight past a post isn't bent around it, unless it's coiled there.
+- Taking the first arrow's step uses that arrow up, and no new ones come. Any other step clears the hint, as do R, N and P. A refused step leaves it as it is.
+- H leaves a refusal's red as it is, and the red is drawn in front.
+- Taking back a step brings back the hint as it was before that step, or none if there was none. Backspace never takes back an H.
+- The H in the key help lights up while the rope is red and a hint could be shown but isn't.
+- Arrows and marks are never red, and can't be taken for rope, clover or a refusal. They can be made out at 80 by 24 with any number of colors, or none. At 40 by 10 the first arrow is in view.
