@@ -56,14 +56,19 @@ pub fn Game.is_finished(self) -> Bool {
   @now.clover.is_empty()
 }
 
+// Why the goat can't take this step with her rope lying so, or none if she can.
+pub spec fn reason_against_step(paddock: Paddock, rope: Rope, direction: Direction) -> Refusal? {
+  next = rope.goat.neighbor(direction) else return :in_the_way(:fence)
+  if paddock.posts.has(next) { return :in_the_way(:post) }
+  if paddock.ponds.has(next) { return :in_the_way(:pond) }
+
+  needed = rope.pulled_to(next, paddock.posts).length()
+  if needed > paddock.rope_length * one_square { :rope_too_short } else { none }
+}
+
 // Why the goat can't take this step from where she stands, or none if she can.
 pub spec fn Game.reason_against(self, direction: Direction) -> Refusal? {
-  next = @now.rope.goat.neighbor(direction) else return :in_the_way(:fence)
-  if @paddock.posts.has(next) { return :in_the_way(:post) }
-  if @paddock.ponds.has(next) { return :in_the_way(:pond) }
-
-  needed = @now.rope.pulled_to(next, @paddock.posts).length()
-  if needed > @paddock.rope_length * one_square { :rope_too_short } else { none }
+  reason_against_step(@paddock, @now.rope, direction)
 }
 
 // The goat has gone one square on from `before`, with her rope following as a real one would, and
