@@ -1,6 +1,7 @@
 // The game that's being played, and how the goat looks. This module knows nothing about the screen.
 import ./game { Game, Refusal }
 import ./grid { Direction }
+import ./hint { Hint, first_arrow_count, next_leg }
 import ./layouts { paddocks }
 
 // How the last step went. It shows until the next key, however long a child takes to look.
@@ -14,12 +15,20 @@ pub type App {
   pub readonly mood: Mood = :calm,
   pub readonly faces_left: Bool = false,
   pub readonly beat: Size = 0,  // how many frames of animation have passed since the last step
-  faced_left: List<Bool> = [],  // before each step that can be taken back
+  pub readonly hint: Hint? = none,
+  faced_left: List<Bool> = [],   // before each step that can be taken back
+  past_hints: List<Hint?> = [],  // likewise
 }
   claim @game.paddock == paddocks[@paddock_index] and @faced_left.size == @game.past.size
 
   // A refusal that's on the screen is true of where she stands now.
   claim if @mood is :stopped(refusal, direction) { @game.reason_against(direction) == refusal }
+
+  // So is a hint, however many steps are taken back.
+  claim if @hint is some(hint) { hint.is_right_for(@game.paddock, @game.now) }
+  claim @past_hints.size == @game.past.size and every i in 0..@past_hints.size {
+    if @past_hints[i] is some(hint) { hint.is_right_for(@game.paddock, @game.past[i]) }
+  }
 
 // Nothing has happened yet in this paddock.
 spec fn App.is_fresh(self) -> Bool {
@@ -27,6 +36,7 @@ spec fn App.is_fresh(self) -> Bool {
     and @game.now.clover == @game.paddock.clover
     and @game.past.is_empty()
     and @mood == :calm
+    and @hint is none
 }
 
 pub fn App.new(paddock_index: PaddockIndex = 0) -> App {
@@ -59,8 +69,23 @@ pub fn App.walk(edit self, direction: Direction) {
   // She turns toward a step to either side, even one that's refused.
   claim @faces_left == if direction.dx == 0 { old @faces_left } else { direction.dx < 0 }
 
+  // A refused step leaves the hint. The first arrow's step uses that arrow up, and any other clears
+  // them all.
+  claim if @mood is :stopped(_, _) {
+    @hint == old @hint
+  } else if old @hint is some(hint) and hint.leg.steps.first()?.direction == direction {
+    @arrow_count() == hint.arrow_count - 1 or (@game.is_finished() and @hint is none)
+  } else {
+    @hint is none
+  }
+
   outcome = @game.step(direction)
-  if outcome is not :refused(_) { @faced_left.push(@faces_left) }
+  if outcome is not :refused(_) {
+    @faced_left.push(@faces_left)
+    @past_hints.push(@hint)
+    @hint = hint_after_step(@hint, direction, @game)
+  }
+
   if direction is :left | :right { @faces_left = direction == :left }
   @beat = 0
   @mood = match outcome {
@@ -70,16 +95,52 @@ pub fn App.walk(edit self, direction: Direction) {
   }
 }
 
+// The way on from the first arrow is the rest of the same way. It's found again, and not just
+// shortened, since the posts to blame change as she goes.
+fn hint_after_step(hint: Hint?, direction: Direction, game: Game) -> Hint? {
+  before = try hint
+  is_followed = before.leg.steps.first()?.direction == direction
+  if not is_followed or before.arrow_count == 1 or game.is_finished() { return none }
+
+  Hint { leg: next_leg(game.paddock, game.now), arrow_count: before.arrow_count - 1 }
+}
+
+spec fn App.arrow_count(self) -> Int { @hint?.arrow_count else 0 }
+
+// Shows the next few steps, or extends them to the next bite, or hides them if they reach it.
+pub fn App.ask_for_hint(edit self) {
+  // Nothing but the hint changes, not even the refusal that's shown or what can be taken back.
+  claim self == App { ..old self, hint: @hint }
+
+  claim match old @hint {
+    none if @game.is_finished() => @hint is none
+    none => @hint is some(hint) and hint.arrow_count == min(3, hint.leg.steps.size)
+    some(was) if was.arrow_count < was.leg.steps.size => @arrow_count() == was.leg.steps.size
+    some(_) => @hint is none
+  }
+
+  if @game.is_finished() { return }
+  @hint = match @hint {
+    none => {
+      leg = next_leg(@game.paddock, @game.now)
+      Hint { arrow_count: min(first_arrow_count, leg.steps.size), leg }
+    }
+    some(hint) if hint.reaches_bite() => none
+    some(hint) => Hint { ..hint, arrow_count: hint.leg.steps.size }
+  }
+}
+
 pub fn App.undo(edit self) {
   claim @paddock_index == old @paddock_index and @mood == :calm
   claim if (old @game).past.is_empty() {
-    @game == old @game
+    @game == old @game and @hint == old @hint
   } else {
     @game.past + [@game.now] == (old @game).past
   }
 
   @game.undo()
   if @faced_left.pop() is some(faced_left) { @faces_left = faced_left }
+  if @past_hints.pop() is some(hint) { @hint = hint }
   @mood = :calm
 }
 
