@@ -2,6 +2,7 @@
 import ./game { Position, reason_against_step, rope_after_step }
 import ./grid { Direction, Square }
 import ./paddock { Paddock }
+import ./rope { Rope }
 import ./sweep { lies_among }
 import ./way { find_way }
 
@@ -11,8 +12,9 @@ pub const first_arrow_count = 3
 // A step, and the square that it leads to.
 pub data Arrow { direction: Direction, square: Square }
 
-// The part of the way that ends with the next bite.
-pub data Leg { steps: List<Arrow> }
+// The part of the way that ends with the next bite, and the posts that the rope is bent around at
+// its start and comes off during it.
+pub data Leg { steps: List<Arrow>, posts_to_blame: List<Square> }
 
 pub fn next_leg(paddock: Paddock, start: Position) -> Leg {
   proved require lies_among(start.rope, paddock.posts)
@@ -20,14 +22,42 @@ pub fn next_leg(paddock: Paddock, start: Position) -> Leg {
   claim result.steps.is_empty() == start.clover.is_empty()
   claim if result.steps.first() is some(first) { first.can_be_followed(paddock, start) }
 
-  var steps = List<Arrow>(), rope = copy start.rope
+  // `kept` counts the contacts, from the stake on, that have yet to come loose.
+  var steps = List<Arrow>(), rope = copy start.rope, kept = start.rope.contacts.size
   for direction in find_way(paddock, start) {
-    rope = rope_after_step(paddock, rope, direction) catch _ { panic("the way is never refused") }
-    steps.push(Arrow { direction, square: rope.goat })
-    if start.clover.has(rope.goat) { break }
+    pulled = rope_after_step(paddock, rope, direction) catch _ { panic("the way is never refused") }
+    steps.push(Arrow { direction, square: pulled.goat })
+    kept = min(kept, shared_contacts(rope, pulled))
+    if start.clover.has(pulled.goat) { break }
+    rope = pulled
   }
 
-  Leg { steps }
+  Leg { steps, posts_to_blame: bends_from(start.rope, kept) }
+}
+
+// Counts the contacts, from the stake on, where both ropes go the same way around the same post.
+fn shared_contacts(one: Rope, other: Rope) -> Size {
+  for i, contact in one.contacts {
+    twin = other.contacts.get(i) else return i
+    if twin.post != contact.post or twin.spin != contact.spin { return i }
+  }
+
+  one.contacts.size
+}
+
+// Returns the posts that the rope is bent around, from its contact `first` on. That leaves out any
+// that it just runs straight past.
+fn bends_from(rope: Rope, first: Size) -> List<Square> {
+  corners = [rope.stake] + rope.contacts.map(contact => contact.post) + [rope.goat]
+  var posts = List<Square>()
+  for i in first..rope.contacts.size {
+    contact = rope.contacts[i]
+    (arriving, leaving) = (corners[i].to(contact.post), contact.post.to(corners[i + 2]))
+    is_straight = arriving.cross(leaving) == 0 and arriving.dot(leaving) > 0
+    if contact.coils > 0 or not is_straight { posts.push_unique(contact.post) }
+  }
+
+  posts
 }
 
 // The arrow is on the square beside her that it points to, and she may step there.

@@ -37,6 +37,21 @@ test arrows_after {
   9, "DRRRRURRRUUUUHDDD" => ""
 }
 
+fn blamed_after(paddock_number: Int, keys: Str) -> List<Square> {
+  played(paddock_number, keys).hint?.leg.posts_to_blame else []
+}
+
+test blamed_after {
+  1, "H"                    => []
+  4, "UURRRRDDDDH"          => [at(6, 2)]
+  4, "UURRRRDDDDHHUU"       => [at(6, 2)]
+  4, "UURRRRDDDDHHUUU"      => []
+  4, "UURRRRDDDDHHUUUB"     => [at(6, 2)]
+  9, "DRRRRURRRUUUUH"       => [at(4, 5), at(7, 4)]
+  9, "DRRRRURRRUUUUHDDD"    => []
+  5, "URRRUULLDDRRUULLDDHH" => [at(5, 1)]
+}
+
 test "a second H shows all the steps to the bite, and walking them uses them up" {
   (paddock_number, walk, way, bite) = each(
     (4, "UURRRRDDDD", "UUULLLDDDDRRR", at(8, 5)),
@@ -80,12 +95,35 @@ fn expected_arrows(atlas: Atlas, place: Size) -> List<Arrow> {
   expected_leg(atlas, place).map(((direction, to)) => Arrow { direction, square: to.rope.goat })
 }
 
-test "from every position in every paddock, the leg is the way as far as the next bite" {
+// A rope is bent around a post if it's coiled there, or would be shorter by cutting the corner.
+fn is_bent_around(rope: Rope, post: Square) -> Bool {
+  corners = [rope.stake] + rope.contacts.map(contact => contact.post) + [rope.goat]
+  for i, contact in rope.contacts {
+    (before, after) = (corners[i], corners[i + 2])
+    detour = distance(before, post) + distance(post, after) - distance(before, after)
+    if contact.post == post and (contact.coils > 0 or detour > 1e-9) { return true }
+  }
+
+  false
+}
+
+fn distance(from: Square, to: Square) -> F64 { F64(to.x - from.x).hypot(F64(to.y - from.y)) }
+
+test "from every position in every paddock, the leg has the right steps and blames the right posts" {
   set_time_limit(120s)
   paddock = paddocks[each(0..paddocks.size)]
   atlas = Atlas.new(paddock)
   for i, place in atlas.places {
-    expect next_leg(paddock, place.position).steps == expected_arrows(atlas, i)
+    leg = next_leg(paddock, place.position)
+    expect leg.steps == expected_arrows(atlas, i)
+
+    ropes = expected_leg(atlas, i).map(step => step.1.rope)
+    to_blame = paddock.posts.filter(post => {
+      comes_off = ropes.any(rope => rope.contacts.all(contact => contact.post != post))
+      comes_off and is_bent_around(place.position.rope, post)
+    })
+
+    expect Set.of(leg.posts_to_blame) == Set.of(to_blame)
   }
 }
 
