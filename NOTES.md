@@ -2,6 +2,7 @@
 
 ## Open questions about the spec
 - **When has the rope come off a post?** A hint marks a post only if the rope will stop touching it. So a post isn't marked if the way just unwinds one of its coils and leaves the rope on it, or just straightens the rope against it. It is marked if the rope comes off and then catches on it again before the bite.
+- **What if the red rope fills an arrow's square?** In the fifth paddock it can double back through one square, and on a small screen that leaves no room beside it. The red is to be in front, and the arrow is to be made out, so the arrow takes just one character's place on the red edge.
 
 ## Rules that must always hold
 1. The rope catches on a post, and comes loose from it, just where a real one would, even when posts line up. It never passes through a post.
@@ -37,6 +38,7 @@
 - The way is the shortest walk that eats all the remaining clover, from where she stands and as her rope lies. Between equal walks, the first step that differs decides, in the order up, down, left, right.
 - H shows the way's next three steps, or fewer if the next bite comes sooner. If the arrows stop short of that bite, H extends them to it. If they reach it, H hides them. In a finished paddock H does nothing. It answers within a tenth of a second.
 - Each step is an arrow on the square that it leads to, pointing like the key to press, and the first stands out. Where the way enters a square twice, the earlier arrow shows. No arrow covers the goat, and clover under one is still plainly clover.
+- An arrow is a character on a dark plate, and the first has a larger plate that's lit. It moves aside within its square for the red and the goat, and may then be half over the square's edge.
 - While arrows show, a post or the stake is marked just if the rope is bent around it now, and will come off it on the way to that bite. A rope that runs straight past a post isn't bent around it, unless it's coiled there.
 - Taking the first arrow's step uses that arrow up, and no new ones come. Any other step clears the hint, as do R, N and P. A refused step leaves it as it is.
 - H leaves a refusal's red as it is, and the red is drawn in front.

@@ -16,6 +16,7 @@ pub table Paint | rich: Color         | indexed: u8 | basic: Color  | is_ink: Bo
   rope          | :rgb(255, 212, 96)  | 221         | :numbered(11) | true
   leaf          | :rgb(160, 245, 110) | 155         | :numbered(10) | true
   pink          | :rgb(255, 135, 200) | 212         | :numbered(13) | true
+  hint          | :rgb(110, 255, 255) | 87          | :numbered(14) | true
   white         | :rgb(255, 255, 250) | 231         | :numbered(15) | true
   black         | :rgb(24, 20, 20)    | 233         | :black        | false
   alarm         | :rgb(255, 40, 30)   | 196         | :numbered(9)  | true
@@ -33,7 +34,16 @@ pub fn Paint.color(self, palette: ColorSupport) -> Color {
 // A place in a picture. The pixel at (0, 0) has its middle at (0.5, 0.5).
 pub data Point { x: F64, y: F64 }
 
-pub type Picture { pub readonly width: Size, pub readonly height: Size, pixels: List<Paint> }
+// A character that takes the place of a cell's two pixels. It's dark on the hint's paint if it's
+// lit, and otherwise the other way around.
+pub data Sign { column: Int, row: Int, text: Text, is_lit: Bool }
+
+pub type Picture {
+  pub readonly width: Size,
+  pub readonly height: Size,
+  pixels: List<Paint>,
+  pub signs: List<Sign> = [],
+}
 
 // Returns a picture of one color that covers this many cells.
 pub fn Picture.new(columns: Size, rows: Size, paint: Paint) -> Picture {
@@ -41,6 +51,11 @@ pub fn Picture.new(columns: Size, rows: Size, paint: Paint) -> Picture {
 }
 
 pub fn Picture.at(self, x: Int, y: Int) -> Paint { @pixels[y * @width + x] }
+
+// Returns none off the picture.
+pub fn Picture.get(self, x: Int, y: Int) -> Paint? {
+  if 0 <= x < @width and 0 <= y < @height { @at(x, y) } else { none }
+}
 
 // Like everything that paints, this leaves out whatever is off the picture.
 pub fn Picture.fill(edit self, left: Int, top: Int, width: Int, height: Int, paint: Paint) {
@@ -106,6 +121,15 @@ pub fn Picture.show(self, edit frame: Frame, palette: ColorSupport) {
       }
     }
   }
+
+  for sign in @signs {
+    frame.put(sign.column, sign.row, sign.text, sign_style(sign.is_lit, palette))
+  }
+}
+
+pub fn sign_style(is_lit: Bool, palette: ColorSupport) -> Style {
+  (color, background) = (Paint.hint.color(palette), Paint.black.color(palette))
+  Style { color, background, bold: true, reverse: is_lit }
 }
 
 table ink_glyph(upper: Bool, lower: Bool) -> Str {

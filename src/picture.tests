@@ -46,12 +46,18 @@ test "with any number of colors, the alarm is red, and no other paint looks like
 test "with any number of colors, what's in the paddock stands out from the grass" {
   palette = each(ColorSupport.true_color, :ansi256, :ansi16)
   grass = color_shown(each(Paint.grass, :pale_grass), palette)
-  paint = each(Paint.water, :bark, :wood, :iron, :rope, :leaf, :pink, :white)
+  paint = each(Paint.water, :bark, :wood, :iron, :rope, :leaf, :pink, :hint, :white)
   expect are_distinct(color_shown(paint, palette), grass)
 }
 
 test "with no colors, the grass and the water are blank, and what's on them isn't" {
   expect outline(Picture.new(1, 1, each(Paint.grass, :pale_grass, :water))).join("") == ""
-  paint = each(Paint.ripple, :bark, :wood, :iron, :rope, :leaf, :white, :alarm)
+  paint = each(Paint.ripple, :bark, :wood, :iron, :rope, :leaf, :hint, :white, :alarm)
   expect outline(Picture.new(1, 1, paint)) == ["█"]
+}
+
+test "with any number of colors, a hint doesn't look like rope or clover" {
+  palette = each(ColorSupport.true_color, :ansi256, :ansi16)
+  hint = color_shown(:hint, palette)
+  expect are_distinct(hint, color_shown(each(Paint.rope, :leaf, :pink, :white, :black), palette))
 }

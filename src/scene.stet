@@ -3,6 +3,7 @@ import ./app { App }
 import ./field { Field }
 import ./game { Game }
 import ./grid { Direction, Square, columns, rows }
+import ./hint_marks { paint_arrows }
 import ./paddock { Paddock }
 import ./picture { Paint, Picture, Point }
 import ./rope_line { trace_rope }
@@ -26,17 +27,33 @@ pub fn paint_scene(app: App, cells_across: Size, cells_down: Size) -> Picture {
   paint_posts(edit picture, field, app.game.paddock)
   paint_rope(edit picture, field, app.game, stroke(field), :rope)
   if app.game.is_finished() { celebrate(edit picture, field, app) }
+  mark_refusal(edit picture, field, app)
+  paint_goat(edit picture, field, app, app.beat)
+  if app.mood is :eating { paint_heart(edit picture, field, app) }
+  if app.hint is some(hint) {
+    paint_arrows(edit picture, field, hint, app.game.now, foreground(picture, field, app))
+  }
 
-  // Whatever stopped the goat is marked in red and white. The two marks differ in shape, so that
-  // they can be told apart without color. She can walk on in a finished paddock, so each paints
-  // what it marks again, on top of the hearts and the trophy.
+  picture
+}
+
+// Returns a picture of just what's in front of the arrows, on plain grass. It has the goat in both
+// of her poses, so that the arrows stay still while she moves.
+fn foreground(scene: Picture, field: Field, app: App) -> Picture {
+  var picture = Picture.new(scene.width, scene.height / 2, :grass)
+  mark_refusal(edit picture, field, app)
+  for beat in 0..2 { paint_goat(edit picture, field, app, beat) }
+  picture
+}
+
+// Whatever stopped the goat is marked in red and white. The two marks differ in shape, so that
+// they can be told apart without color. She can walk on in a finished paddock, so each paints
+// what it marks again, on top of the hearts and the trophy.
+fn mark_refusal(edit picture: Picture, field: Field, app: App) {
   if app.is_straining() { mark_rope(edit picture, field, app.game) }
   if app.mood is :stopped(:in_the_way(_), direction) {
     mark_obstacle(edit picture, field, app.game, direction)
   }
-
-  paint_goat(edit picture, field, app)
-  picture
 }
 
 fn paint_fence(edit picture: Picture, field: Field) {
@@ -103,9 +120,12 @@ fn mark_rope(edit picture: Picture, field: Field, game: Game) {
 fn mark_obstacle(edit picture: Picture, field: Field, game: Game, direction: Direction) {
   (left, top, width, height) = match game.now.rope.goat.neighbor(direction) {
     some(square) => {
-      paint_square(edit picture, field, game.paddock, square)
-      if game.paddock.posts.has(square) { paint_post(edit picture, field, game.paddock, square) }
-      paint_rope(edit picture, field, game, stroke(field), :rope)
+      if game.is_finished() {
+        paint_square(edit picture, field, game.paddock, square)
+        if game.paddock.posts.has(square) { paint_post(edit picture, field, game.paddock, square) }
+        paint_rope(edit picture, field, game, stroke(field), :rope)
+      }
+
       field.bounds_of(square)
     }
     none => side_of_fence(field, direction)
@@ -148,11 +168,11 @@ fn celebrate(edit picture: Picture, field: Field, app: App) {
   }
 }
 
-fn paint_goat(edit picture: Picture, field: Field, app: App) {
+fn paint_goat(edit picture: Picture, field: Field, app: App, beat: Size) {
   var middle = field.middle_of(app.game.now.rope.goat)
 
   // She tugs at a rope that's too short, and steps back from what she has bumped into.
-  if app.mood is :stopped(_, direction) and app.beat % 2 == 0 {
+  if app.mood is :stopped(_, direction) and beat % 2 == 0 {
     lean = if app.is_straining() { stroke(field) } else { -stroke(field) }
     middle = Point {
       x: middle.x + F64(lean * direction.dx),
@@ -166,11 +186,14 @@ fn paint_goat(edit picture: Picture, field: Field, app: App) {
   }
 
   // She takes a bite and chews it by turns.
-  goat = if app.beat % 2 == 0 { sprites.grazing_goat } else { sprites.chewing_goat }
+  goat = if beat % 2 == 0 { sprites.grazing_goat } else { sprites.chewing_goat }
   goat.paint(edit picture, middle, size, app.faces_left)
+}
 
-  // A heart floats off toward the open paddock. It mustn't stay, or it could hide a post.
+// A heart floats off toward the open paddock. It mustn't stay, or it could hide a post.
+fn paint_heart(edit picture: Picture, field: Field, app: App) {
   if app.beat >= heart_beats { return }
+  (middle, size) = (field.middle_of(app.game.now.rope.goat), field.square_size())
   away = if app.game.now.rope.goat.y < 2 { 1 } else { -1 }
   drift = away * (size + app.beat * stroke(field))
   sprites.heart.paint(edit picture, Point { ..middle, y: middle.y + F64(drift) }, size)

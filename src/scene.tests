@@ -1,7 +1,9 @@
 import ./app { PaddockIndex }
+import ./atlas { Atlas }
 import ./game { Refusal }
+import ./hint { Hint }
 import ./layouts { paddocks }
-import ./picture { nearest }
+import ./picture { Sign, nearest }
 import ./solver { shortest_walk }
 import ./walks { at, steps }
 
@@ -300,4 +302,127 @@ test "the trophy doesn't hide a rope that's too short, even on a small screen" {
   app = after_winning("RRRRRDDLLDDLLUUUURRRRDDLLDDD")
   expect app.game.is_finished() and app.is_straining()
   expect not Scene.new(app, (20, 8)).red_pixels().is_empty()
+}
+
+// Returns the game with arrows all the way to the next bite.
+fn with_all_arrows(take app: App) -> App {
+  app.ask_for_hint()
+  if app.hint?.reaches_bite() == false { app.ask_for_hint() }
+  app
+}
+
+fn Scene.is_on(self, sign: Sign, square: Square) -> Bool {
+  (left, top, width, height) = @field.bounds_of(square)
+  left <= sign.column < left + width and top - 1 <= 2 * sign.row < top + height
+}
+
+fn Scene.expect_arrows(self, hint: Hint, goat: Square) {
+  all = hint.arrows()
+  earliest = Set.of(all.map(arrow => arrow.square)).keys().filter(square => square != goat)
+  signs = @picture.signs
+  expect signs.size == earliest.size
+  expect Set.of(signs.map(sign => (sign.column, sign.row))).size == signs.size
+  for i, sign in signs {
+    arrow = all.first_where(arrow => arrow.square == earliest[i]) else panic("it's one of them")
+    expect @is_on(sign, arrow.square) and sign.is_lit == (i == 0)
+    expect sign.text == ["↑", "↓", "←", "→"][Int(arrow.direction)]
+  }
+}
+
+// A red rope that doubles back through a square can leave it no cell that's clear of the red, the
+// rope's white middle and the goat.
+fn Scene.is_filled(self, square: Square, goat: Picture) -> Bool {
+  (left, top, width, height) = @field.bounds_of(square)
+  for row in top / 2..=(top + height - 1) / 2 {
+    for x in left..left + width {
+      is_clear = [2 * row, 2 * row + 1].all(y => {
+        @picture.at(x, y) is not :alarm | :white and goat.at(x, y) == :grass
+      })
+
+      if is_clear { return false }
+    }
+  }
+
+  true
+}
+
+// Expects a hint to leave the goat and the red in view, and most of the clover. Only in a square
+// that's filled may an arrow take a cell of the red.
+fn expect_little_hidden(app: App, plain: Scene, hinted: Scene) {
+  var seen = copy hinted.picture, goat = Picture.new(seen.width, seen.height / 2, :grass)
+  for beat in 0..2 { paint_goat(edit goat, plain.field, app, beat) }
+  arrows = (app.hint else panic("there's clover left")).arrows()
+  for sign in hinted.picture.signs {
+    is_in_filled_square = app.is_straining()
+      and arrows.any(
+        arrow => plain.is_on(sign, arrow.square) and plain.is_filled(arrow.square, goat)
+      )
+    for y in 2 * sign.row..2 * sign.row + 2 {
+      may_cover = is_in_filled_square and seen.at(sign.column, y) == :alarm
+      if not may_cover { seen.fill(sign.column, y, 1, 1, :hedge) }
+    }
+  }
+
+  var hidden_leaves = 0
+  for y in 0..seen.height {
+    for x in 0..seen.width {
+      paint = plain.picture.at(x, y)
+      if seen.at(x, y) == paint { continue }
+      expect paint is not :alarm | :white and seen.at(x, y) != :alarm and goat.at(x, y) == :grass
+      if paint == :leaf { hidden_leaves += 1 }
+    }
+  }
+
+  // The small clover has 15 pixels of leaf, and only one patch has an arrow.
+  expect hidden_leaves <= 3
+}
+
+// `plain` is the same game with no hint.
+fn expect_hint_shown(app: App, plain: App) {
+  hint = app.hint else panic("there's clover left")
+  scene = Scene.new(app, (80, 22))
+  scene.expect_arrows(hint, app.game.now.rope.goat)
+  expect_little_hidden(app, Scene.new(plain, (80, 22)), scene)
+
+  // The bar and the key help take two rows of a terminal of 40 by 10.
+  small = Scene.new(app, (40, 8))
+  first = small.picture.signs[0]
+  expect first.is_lit and small.is_on(first, hint.arrows()[0].square)
+  expect 0 <= first.column < 40 and 0 <= first.row < 8
+}
+
+test "wherever she is, every arrow shows, and none hides the goat, the red or the clover" {
+  set_time_limit(120s)
+  paddock_index = each(0..paddocks.size)
+  places = Atlas.new(paddocks[paddock_index]).places
+
+  // The fifth paddock has thousands of positions, so each run takes a share.
+  for i in each(0..4)..places.size by 4 {
+    if places[i].position.clover.is_empty() { continue }
+    var plain = App.new(paddock_index)
+    for direction in places[i].walk { plain.walk(direction) }
+    var app = with_all_arrows(plain)
+    expect_hint_shown(app, plain)
+    for direction in Direction.all {
+      if places[i].exits.any(exit => exit.0 == direction) { continue }
+      plain.walk(direction)
+      app.walk(direction)
+      expect_hint_shown(app, plain)
+    }
+  }
+}
+
+test "at any size, the arrows stay still while she tugs, steps back or chews" {
+  (walk, paddock_index) = each(("RRRRR", 0), ("RRU", 0), ("UURRRRDDDD", 3), ("L", 7))
+  cells = each(scene_sizes)
+  var plain = after(walk, paddock_index), app = with_all_arrows(plain)
+  signs = Scene.new(app, cells).picture.signs
+  for _ in 0..=heart_beats {
+    scene = Scene.new(app, cells)
+    scene.expect_arrows(app.hint else panic("there's clover left"), app.game.now.rope.goat)
+    expect_little_hidden(app, Scene.new(plain, cells), scene)
+    expect scene.picture.signs == signs
+    app.animate()
+    plain.animate()
+  }
 }

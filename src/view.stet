@@ -44,6 +44,7 @@ fn handle_keys(edit app: App) {
   if ui.is_pressed(:left) { app.walk(:left) }
   if ui.is_pressed(:right) { app.walk(:right) }
   if is_backspace_pressed() { app.undo() }
+  if is_letter_pressed('h', 'H') { app.ask_for_hint() }
   if is_letter_pressed('r', 'R') { app.move_on(0) }
   if is_letter_pressed('n', 'N') { app.move_on(1) }
   if is_letter_pressed('p', 'P') { app.move_on(-1) }

@@ -51,7 +51,7 @@ test "Backspace takes back a step on a terminal that sends it as Ctrl-H" {
   expect player.app.game.now.rope.goat == at(5, 2)
 }
 
-type KeyPress = up | down | left | right | back | restart | next | previous | other
+type KeyPress = up | down | left | right | back | hint | restart | next | previous | other
 
 // The ways in which terminals send each key. They differ by make and by mode, and with Caps Lock.
 table spellings(press: KeyPress) -> List<Text> {
@@ -60,10 +60,11 @@ table spellings(press: KeyPress) -> List<Text> {
   :right    => ["\x1b[C", "\x1bOC"]
   :left     => ["\x1b[D", "\x1bOD"]
   :back     => ["\x7f", "\x08"]
+  :hint     => ["h", "H"]
   :restart  => ["r", "R"]
   :next     => ["n", "N"]
   :previous => ["p", "P"]
-  :other    => ["x \r", "h", "H"]
+  :other    => ["x \r"]
 }
 
 test "each key does just what it's for, however it's sent, and the bar follows" (
@@ -81,6 +82,7 @@ test "each key does just what it's for, however it's sent, and the bar follows" 
         :left => expected.walk(:left)
         :right => expected.walk(:right)
         :back => expected.undo()
+        :hint => expected.ask_for_hint()
         :restart => expected.move_on(0)
         :next => expected.move_on(1)
         :previous => expected.move_on(-1)
@@ -131,6 +133,53 @@ test "with any number of colors, each refusal puts red on the screen, and Backsp
   rows = player.press("n" + arrows(walk)).runs()
   expect has_red(rows[1..]) and has_red(rows[..1]) == is_too_short
   expect not has_red(player.press(backspace).runs())
+}
+
+// Lists the arrows on a screen of 80 by 24, row by row, as in "↑52" for up on (5, 2). The first
+// arrow is in brackets.
+fn arrows_on(frame: Frame) -> Text {
+  var found = List<Text>()
+  for row, runs in frame.runs()[1..23] {
+    var column = 0
+    for run in runs {
+      for letter in run.text.chars {
+        if letter is '↑' | '↓' | '←' | '→' {
+          expect not is_red(run.style.color) and not is_red(run.style.background)
+          arrow = "{letter}{(column - 1) / 6}{row / 3}"
+          found.push(if run.style.reverse { "[{arrow}]" } else { arrow })
+        }
+
+        column += 1
+      }
+    }
+  }
+
+  found.join(" ")
+}
+
+const palettes: [ColorSupport; 4] = [:true_color, :ansi256, :ansi16, :no_color]
+
+test "with any number of colors, H puts arrows on the squares that they lead to" {
+  (paddock_number, walk, keys, expected) = each(
+    (1, "", "h", "[↑52] →62 →72"),
+    (1, "", "hH", ""),
+    (4, "UURRRRDDDD", "h", "↑81 ↑82 [↑83]"),
+    (4, "UURRRRDDDD", "hh", "←51 ←61 ←71 ↑81 ↓52 ↑82 ↓53 [↑83] ↓54 ↓55 →65 →75 →85"),
+    (4, "", "h" + arrows("U"), "[↑41] →51"),
+    (4, "", "h" + arrows("UL"), ""),
+    (4, "", "h" + arrows("UL") + backspace.repeat(3), "↑41 →51 [↑42]"),
+    (4, "", "hr", ""),
+    (8, "", "h" + arrows("L"), "↑20 →30 [↑21]"),
+    (9, "DRRRRURRRUUUU", "h", "[↓83] ↓84 ↓85"),
+    (5, "URRRUULLDDRRUULLDD", "hh", "↑40 →50 →60 [↑41] ↓61 →71 →81 →91 ←52 ↓62"),
+  )
+  var player = Player { ..Player.new(), palette: each(palettes) }
+  before = player.press("n".repeat(paddock_number - 1) + arrows(walk))
+  after = player.press(keys)
+  expect arrows_on(before) == "" and arrows_on(after) == expected
+
+  // H leaves the bar as it was, red or not.
+  if keys.lower_ascii().trim_chars("h") == "" { expect after.runs()[0] == before.runs()[0] }
 }
 
 test "each finished paddock leads to the next, and the last one stays" {
@@ -187,7 +236,7 @@ test "a screen of any size can be drawn" (columns: u8, rows: u8) {
 test "whatever keys are pressed, each paddock is drawn" (paddock: PaddockIndex, seed: u64) {
   var player = Player.new(), rng = random.new(seed)
   player.press("n".repeat(paddock))
-  keys = [arrows("U"), arrows("D"), arrows("L"), arrows("R"), arrows("RR"), Text(backspace)]
+  keys = [arrows("U"), arrows("D"), arrows("L"), arrows("R"), arrows("RR"), Text(backspace), "h"]
   for _ in 0..20 {
     player.session.advance(beat_time)
     screen = player.press(keys[rng.below(keys.size)] + keys[rng.below(keys.size)]).text()
