@@ -39,7 +39,7 @@
 - H shows the way's next three steps, or fewer if the next bite comes sooner. If the arrows stop short of that bite, H extends them to it. If they reach it, H hides them. In a finished paddock H does nothing. It answers within a tenth of a second.
 - Each step is an arrow on the square that it leads to, pointing like the key to press, and the first stands out. Where the way enters a square twice, the earlier arrow shows. No arrow covers the goat, and clover under one is still plainly clover.
 - An arrow is a character on a dark plate, and the first has a larger plate that's lit. It moves aside within its square for the red and the goat, and may then be half over the square's edge.
-- While arrows show, a post or the stake is marked just if the rope is bent around it now, and will come off it on the way to that bite. A rope that runs straight past a post isn't bent around it, unless it's coiled there.
+- While arrows show, a post or the stake is marked just if the rope is bent around it now, and will come off it on the way to that bite. The mark is a violet glow, which is shading with no colors. A rope that runs straight past a post isn't bent around it, unless it's coiled there.
 - Taking the first arrow's step uses that arrow up, and no new ones come. Any other step clears the hint, as do R, N and P. A refused step leaves it as it is.
 - H leaves a refusal's red as it is, and the red is drawn in front.
 - Taking back a step brings back the hint as it was before that step, or none if there was none. Backspace never takes back an H.

@@ -3,7 +3,8 @@ import colors { ColorSupport }
 import extra/tui { Color, Frame, Style }
 
 // `indexed` is for a terminal with 256 colors, where the nearest to grass would be gray, and
-// `basic` for one with 16. One with none shows just the paints that are ink.
+// `basic` for one with 16. One with none shows just the paints that are ink, and `blame` as
+// shading.
 pub table Paint | rich: Color         | indexed: u8 | basic: Color  | is_ink: Bool {
   grass         | :rgb(52, 122, 48)   | 28          | :green        | false
   pale_grass    | :rgb(60, 133, 54)   | 64          | :green        | false
@@ -17,6 +18,7 @@ pub table Paint | rich: Color         | indexed: u8 | basic: Color  | is_ink: Bo
   leaf          | :rgb(160, 245, 110) | 155         | :numbered(10) | true
   pink          | :rgb(255, 135, 200) | 212         | :numbered(13) | true
   hint          | :rgb(110, 255, 255) | 87          | :numbered(14) | true
+  blame         | :rgb(165, 90, 255)  | 135         | :magenta      | false
   white         | :rgb(255, 255, 250) | 231         | :numbered(15) | true
   black         | :rgb(24, 20, 20)    | 233         | :black        | false
   alarm         | :rgb(255, 40, 30)   | 196         | :numbered(9)  | true
@@ -113,7 +115,8 @@ pub fn Picture.show(self, edit frame: Frame, palette: ColorSupport) {
       (upper, lower) = (@at(x, 2 * row), @at(x, 2 * row + 1))
       (color, background) = (upper.color(palette), lower.color(palette))
       if palette is :no_color | :plain {
-        frame.put(x, row, ink_glyph(upper.is_ink, lower.is_ink), Style {})
+        is_shaded = upper == :blame or lower == :blame
+        frame.put(x, row, ink_glyph(upper.is_ink, lower.is_ink, is_shaded), Style {})
       } else if color == background {
         frame.put(x, row, " ", Style { background })
       } else {
@@ -132,9 +135,10 @@ pub fn sign_style(is_lit: Bool, palette: ColorSupport) -> Style {
   Style { color, background, bold: true, reverse: is_lit }
 }
 
-table ink_glyph(upper: Bool, lower: Bool) -> Str {
-  true  | true  => "█"
-  true  | false => "▀"
-  false | true  => "▄"
-  false | false => " "
+table ink_glyph(upper: Bool, lower: Bool, is_shaded: Bool) -> Str {
+  true  | true  | _     => "█"
+  true  | false | _     => "▀"
+  false | true  | _     => "▄"
+  false | false | true  => "▒"
+  false | false | false => " "
 }

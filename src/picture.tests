@@ -46,7 +46,7 @@ test "with any number of colors, the alarm is red, and no other paint looks like
 test "with any number of colors, what's in the paddock stands out from the grass" {
   palette = each(ColorSupport.true_color, :ansi256, :ansi16)
   grass = color_shown(each(Paint.grass, :pale_grass), palette)
-  paint = each(Paint.water, :bark, :wood, :iron, :rope, :leaf, :pink, :hint, :white)
+  paint = each(Paint.water, :bark, :wood, :iron, :rope, :leaf, :pink, :hint, :blame, :white)
   expect are_distinct(color_shown(paint, palette), grass)
 }
 
@@ -58,6 +58,12 @@ test "with no colors, the grass and the water are blank, and what's on them isn'
 
 test "with any number of colors, a hint doesn't look like rope or clover" {
   palette = each(ColorSupport.true_color, :ansi256, :ansi16)
-  hint = color_shown(:hint, palette)
-  expect are_distinct(hint, color_shown(each(Paint.rope, :leaf, :pink, :white, :black), palette))
+  hint = color_shown(each(Paint.hint, :blame), palette)
+  other = color_shown(each(Paint.rope, :leaf, :water, :bark, :wood, :white, :black), palette)
+  expect are_distinct(hint, other)
+}
+
+test "with no colors, the mark of blame is shaded, and nothing else is" {
+  paint = each(Paint.all)
+  expect (outline(Picture.new(1, 1, paint)) == ["▒"]) == (paint == :blame)
 }

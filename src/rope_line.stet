@@ -9,7 +9,7 @@ import ./rope { Contact, Rope }
 const clearance = 0.36
 
 // Each coil is drawn this much wider than the one before.
-const coil_gap = 0.07
+pub const coil_gap = 0.07
 
 // Returns the corners of a line from the stake to the goat, measured in squares.
 pub fn trace_rope(rope: Rope, posts: [Square]) -> List<Point> {

@@ -1,16 +1,17 @@
 // Paints the paddock, the rope and the goat.
 import ./app { App }
+import ./arrows { paint_arrows }
 import ./field { Field }
 import ./game { Game }
 import ./grid { Direction, Square, columns, rows }
-import ./hint_marks { paint_arrows }
 import ./paddock { Paddock }
 import ./picture { Paint, Picture, Point }
-import ./rope_line { trace_rope }
+import ./rope_line { coil_gap, trace_rope }
 import ./sprites
 
 // As a share of a square.
 const post_radius = 0.27
+const glow_radius = 1.0  // wide enough to show around a red rope, or a red box
 
 const heart_beats = 4
 
@@ -20,6 +21,10 @@ pub fn paint_scene(app: App, cells_across: Size, cells_down: Size) -> Picture {
   field = Field.fit(picture.width, picture.height, app.game.now.rope.goat)
   paint_fence(edit picture, field)
   paint_ground(edit picture, field, app.game.paddock)
+  if app.hint is some(hint) {
+    paint_glows(edit picture, field, app.game, hint.leg.posts_to_blame)
+  }
+
   for patch in app.game.now.clover {
     sprites.clover.paint(edit picture, field.middle_of(patch), field.square_size())
   }
@@ -87,6 +92,19 @@ fn paint_square(edit picture: Picture, field: Field, paddock: Paddock, square: S
   } else {
     grass: Paint = if (square.x + square.y) % 2 == 0 { :grass } else { :pale_grass }
     picture.fill(left, top, width, height, grass)
+  }
+}
+
+// Lights the grass around each post that's to blame, but not a square that has anything else on it.
+fn paint_glows(edit picture: Picture, field: Field, game: Game, posts: [Square]) {
+  for contact in game.now.rope.contacts {
+    if not posts.has(contact.post) { continue }
+    radius = (glow_radius + coil_gap * F64(contact.coils)) * F64(field.square_size())
+    picture.disc(field.middle_of(contact.post), radius, :blame)
+  }
+
+  for square in game.paddock.posts + game.paddock.ponds + game.now.clover {
+    if not posts.has(square) { paint_square(edit picture, field, game.paddock, square) }
   }
 }
 

@@ -4,6 +4,7 @@ import ./game { Refusal }
 import ./hint { Hint }
 import ./layouts { paddocks }
 import ./picture { Sign, nearest }
+import ./plays { played }
 import ./solver { shortest_walk }
 import ./walks { at, steps }
 
@@ -350,12 +351,14 @@ fn Scene.is_filled(self, square: Square, goat: Picture) -> Bool {
 // that's filled may an arrow take a cell of the red.
 fn expect_little_hidden(app: App, plain: Scene, hinted: Scene) {
   var seen = copy hinted.picture, goat = Picture.new(seen.width, seen.height / 2, :grass)
-  for beat in 0..2 { paint_goat(edit goat, plain.field, app, beat) }
+  paint_goat(edit goat, plain.field, app, app.beat)
+  var both_poses = copy goat
+  paint_goat(edit both_poses, plain.field, app, app.beat + 1)
   arrows = (app.hint else panic("there's clover left")).arrows()
   for sign in hinted.picture.signs {
     is_in_filled_square = app.is_straining()
       and arrows.any(
-        arrow => plain.is_on(sign, arrow.square) and plain.is_filled(arrow.square, goat)
+        arrow => plain.is_on(sign, arrow.square) and plain.is_filled(arrow.square, both_poses)
       )
     for y in 2 * sign.row..2 * sign.row + 2 {
       may_cover = is_in_filled_square and seen.at(sign.column, y) == :alarm
@@ -377,11 +380,34 @@ fn expect_little_hidden(app: App, plain: Scene, hinted: Scene) {
   expect hidden_leaves <= 3
 }
 
+// Expects a mark on each post that's to blame, which shows even with no colors, and no other mark.
+fn Scene.expect_marks(self, blamed: [Square]) {
+  var shaded_cells = List.filled(blamed.size, 0)
+  for y in 0..@picture.height {
+    for x in 0..@picture.width {
+      if @picture.at(x, y) != :blame { continue }
+      distances = blamed.map(post => {
+        middle = @field.middle_of(post)
+        (F64(x) + 0.5 - middle.x).hypot(F64(y) + 0.5 - middle.y) / F64(@field.square_size())
+      })
+
+      // A square that isn't next to the post starts one and a half squares from its middle.
+      i = distances.find_min_by(distance => distance) else panic("no post is to blame")
+      expect distances[i] < 1.5
+      is_counted = y % 2 == 1 and @picture.at(x, y - 1) == :blame
+      if not is_counted and not @picture.at(x, y ^ 1).is_ink { shaded_cells[i] += 1 }
+    }
+  }
+
+  expect shaded_cells.all(count => count >= 8)
+}
+
 // `plain` is the same game with no hint.
 fn expect_hint_shown(app: App, plain: App) {
   hint = app.hint else panic("there's clover left")
   scene = Scene.new(app, (80, 22))
   scene.expect_arrows(hint, app.game.now.rope.goat)
+  scene.expect_marks(hint.leg.posts_to_blame)
   expect_little_hidden(app, Scene.new(plain, (80, 22)), scene)
 
   // The bar and the key help take two rows of a terminal of 40 by 10.
@@ -391,7 +417,7 @@ fn expect_hint_shown(app: App, plain: App) {
   expect 0 <= first.column < 40 and 0 <= first.row < 8
 }
 
-test "wherever she is, every arrow shows, and none hides the goat, the red or the clover" {
+test "wherever she is, every arrow and mark shows, and none hides the goat, the red or the clover" {
   set_time_limit(120s)
   paddock_index = each(0..paddocks.size)
   places = Atlas.new(paddocks[paddock_index]).places
@@ -425,4 +451,29 @@ test "at any size, the arrows stay still while she tugs, steps back or chews" {
     app.animate()
     plain.animate()
   }
+}
+
+fn expect_marks_after(paddock_number: Int, keys: Str, blamed: [Square]) {
+  for cells in scene_sizes {
+    Scene.new(played(paddock_number, keys), cells).expect_marks(blamed)
+  }
+}
+
+test "just the posts to blame are marked, and only while arrows show" {
+  expect_marks_after(1, "H", [])
+  expect_marks_after(4, "UURRRRDDDD", [])
+  expect_marks_after(4, "UURRRRDDDDH", [at(6, 2)])
+  expect_marks_after(4, "UURRRRDDDDHHH", [])
+  expect_marks_after(9, "DRRRRURRRUUUUH", [at(4, 5), at(7, 4)])
+  expect_marks_after(9, "DRRRRURRRUUUUHDDD", [])
+  expect_marks_after(5, "URRRUULLDDRRUULLDDHH", [at(5, 1)])
+
+  // A red rope goes all around the stake, and then is coiled four times on a post.
+  expect_marks_after(5, "URRRDDLLLLLUURRDDDH", [at(2, 3)])
+  expect_marks_after(5, "URRRDDDRRRULLLLLU" + "URRDDLLU".repeat(3) + "URRDRH", [at(5, 3)])
+}
+
+test "the glow stays off the post beside the one that's to blame" {
+  app = played(4, "UURRRRDDDDH")
+  expect shows(app, at(6, 2), :blame) and not shows(app, at(6, 3), :blame)
 }

@@ -1,5 +1,5 @@
-// Paints a hint. Each arrow is a character on a plate, like a key, since one that's made of so few
-// pixels looks like clover when there are no colors.
+// Paints a hint's arrows. Each is a character on a plate, like a key, since one that's made of so
+// few pixels looks like clover when there are no colors.
 import ./field { Field }
 import ./game { Position }
 import ./grid { Direction, Square }
