@@ -178,3 +178,8 @@ pub fn App.is_straining(self) -> Bool {
 
   @mood is :stopped(:rope_too_short, _)
 }
+
+// The rope is red, and a hint could be shown but isn't.
+pub fn App.should_offer_hint(self) -> Bool {
+  @is_straining() and @hint is none and not @game.is_finished()
+}

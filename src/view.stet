@@ -1,13 +1,12 @@
 // What the screen shows, and what each key does.
 import colors { ColorSupport }
 import extra/term_ui as ui
-import extra/tui { Style }
+import extra/tui { Run, Style }
 import ./app { App }
 import ./layouts { paddocks }
+import ./picture { sign_style }
 import ./scene { paint_scene }
 import ./slack_bar { draw_bar }
-
-const key_help = "←↑↓→ walk  Backspace step back  R restart  P/N paddock  Q quit"
 
 const beat_time = 300ms
 
@@ -29,8 +28,19 @@ pub fn show(edit app: App, palette: ColorSupport) {
   ui.canvas((edit frame) => paint_scene(app, frame.columns, frame.rows).show(edit frame, palette))
   ui.row(gap: 2, () => {
     ui.label(progress(app))
-    ui.label(key_help, style: Style { dim: true })
+    ui.styled_text(key_help(app, palette), wraps: false)
   })
+}
+
+// This has to fit 80 columns, along with the dots. The H lights up like a hint's first arrow.
+fn key_help(app: App, palette: ColorSupport) -> List<Run> {
+  dim = Style { dim: true }
+  hint_style = if app.should_offer_hint() { sign_style(is_lit: true, palette) } else { dim }
+  [
+    Run { text: "←↑↓→ walk ", style: dim },
+    Run { text: " H ", style: hint_style },
+    Run { text: "hint  Bksp step back  R restart  P/N paddock  Q quit", style: dim },
+  ]
 }
 
 // Returns a dot for each paddock, filled in as far as this one.

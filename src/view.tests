@@ -182,6 +182,32 @@ test "with any number of colors, H puts arrows on the squares that they lead to"
   if keys.lower_ascii().trim_chars("h") == "" { expect after.runs()[0] == before.runs()[0] }
 }
 
+test "the key help names H, and all of it fits 80 columns" {
+  var player = Player.new()
+  help = player.press(arrows(each("", "DRRRR"))).text().lines()[23].trim_end()
+  expect help.contains(" H hint ") and help.ends_with("Q quit")
+}
+
+test "the help's H is lit just while the rope is red and a hint could be shown but isn't" {
+  (paddock_number, walk, keys, is_lit) = each(
+    (4, "", "", false),
+    (4, "UURRRRDDDD", "", true),
+    (4, "UURRRRDDDD", "h", false),
+    (4, "UURRRRDDDD", "h" + arrows("D"), false),
+    (4, "UURRRRDDDD", "hhh", true),
+    (4, "UURRRRDDDD", Text(backspace), false),
+    (4, "UUUU", "", false),
+    (4, "L", "", false),
+    (1, "URRDRRR", "", false),
+  )
+  (columns, rows) = each((80, 24), (40, 10))
+  var player = Player { ..Player.new(columns, rows), palette: each(palettes) }
+  help = player.press("n".repeat(paddock_number - 1) + arrows(walk) + keys).runs()[rows - 1]
+  lit = help.filter(run => run.style.reverse and not run.style.dim)
+  expect lit.map(run => Text(run.text.trim())).join("") == if is_lit { "H" } else { "" }
+  expect not has_red([help])
+}
+
 test "each finished paddock leads to the next, and the last one stays" {
   var player = Player.new()
   for index, paddock in paddocks {
