@@ -25,7 +25,7 @@
 - The goat steps over her own rope. The stake is in her way like a post.
 - A step that uses the very last of the rope is allowed.
 - If something is in the way and the rope is too short as well, it's the thing in the way that's shown.
-- When the fence is in the way, only the piece in front of her is marked.
+- When the fence is in the way, only the piece in front of her is marked. It has a dark gap at each end, and she stands back from it, so that it shows with no colors.
 - The reason for a refusal stays on the screen until the next step or Backspace. A refused step isn't one that Backspace takes back.
 - Taking back a step turns her to face the way that she did. She stands calmly then, even if she was chewing or had just been stopped.
 - Clover that she has eaten stays eaten when she walks back, but returns if the step is taken back.

@@ -2,7 +2,7 @@
 import ./app { App }
 import ./arrows { paint_arrows }
 import ./field { Field }
-import ./game { Game }
+import ./game { Game, Refusal }
 import ./grid { Direction, Square, columns, rows }
 import ./paddock { Paddock }
 import ./picture { Paint, Picture, Point }
@@ -134,8 +134,9 @@ fn mark_rope(edit picture: Picture, field: Field, game: Game) {
   paint_rope(edit picture, field, game, stroke(field), :white)
 }
 
-// Puts a box around the square that the goat bumped into, or around that side of the fence.
+// Puts a box around the square that the goat bumped into, or around that piece of the fence.
 fn mark_obstacle(edit picture: Picture, field: Field, game: Game, direction: Direction) {
+  thickness = stroke(field)
   (left, top, width, height) = match game.now.rope.goat.neighbor(direction) {
     some(square) => {
       if game.is_finished() {
@@ -146,10 +147,15 @@ fn mark_obstacle(edit picture: Picture, field: Field, game: Game, direction: Dir
 
       field.bounds_of(square)
     }
-    none => side_of_fence(field, direction)
+    none => {
+      // With no colors, the piece only stands out if there's a gap in the fence at each end.
+      (x, y, across, down) = piece_of_fence(field, game.now.rope.goat, direction)
+      (gap_x, gap_y) = if direction.dx == 0 { (3 * thickness, 0) } else { (0, 3 * thickness) }
+      picture.fill(x - gap_x, y - gap_y, across + 2 * gap_x, down + 2 * gap_y, :black)
+      (x, y, across, down)
+    }
   }
 
-  thickness = stroke(field)
   picture.box(left, top, width, height, thickness, :white)
   picture.box(
     left - thickness,
@@ -161,14 +167,15 @@ fn mark_obstacle(edit picture: Picture, field: Field, game: Game, direction: Dir
   )
 }
 
-// Returns the left, top, width and height of one side of the fence.
-fn side_of_fence(field: Field, side: Direction) -> (Int, Int, Int, Int) {
+// Returns the left, top, width and height of the piece of fence on one side of a square.
+fn piece_of_fence(field: Field, square: Square, side: Direction) -> (Int, Int, Int, Int) {
+  (left, top, width, height) = field.bounds_of(square)
   thickness = field.fence_thickness
   match side {
-    :up => (field.left, field.top - thickness, field.width, thickness)
-    :down => (field.left, field.top + field.height, field.width, thickness)
-    :left => (field.left - thickness, field.top, thickness, field.height)
-    :right => (field.left + field.width, field.top, thickness, field.height)
+    :up => (left, top - thickness, width, thickness)
+    :down => (left, top + height, width, thickness)
+    :left => (left - thickness, top, thickness, height)
+    :right => (left + width, top, thickness, height)
   }
 }
 
@@ -186,12 +193,21 @@ fn celebrate(edit picture: Picture, field: Field, app: App) {
   }
 }
 
+// In strokes. She keeps back from the fence, or she'd hide the mark on it.
+table lean_toward(refusal: Refusal, is_moving: Bool) -> Int {
+  :in_the_way(:fence) | true  => -2
+  :in_the_way(:fence) | false => -1
+  :in_the_way(_)      | true  => -1
+  :rope_too_short     | true  => 1
+  _                   | false => 0
+}
+
 fn paint_goat(edit picture: Picture, field: Field, app: App, beat: Size) {
   var middle = field.middle_of(app.game.now.rope.goat)
 
   // She tugs at a rope that's too short, and steps back from what she has bumped into.
-  if app.mood is :stopped(_, direction) and beat % 2 == 0 {
-    lean = if app.is_straining() { stroke(field) } else { -stroke(field) }
+  if app.mood is :stopped(refusal, direction) {
+    lean = stroke(field) * lean_toward(refusal, is_moving: beat % 2 == 0)
     middle = Point {
       x: middle.x + F64(lean * direction.dx),
       y: middle.y + F64(lean * direction.dy),

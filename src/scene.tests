@@ -1,6 +1,5 @@
 import ./app { PaddockIndex }
 import ./atlas { Atlas }
-import ./game { Refusal }
 import ./hint { Hint }
 import ./layouts { paddocks }
 import ./picture { Sign, nearest }
@@ -160,11 +159,14 @@ fn expect_refusal_shown(app: App, refusal: Refusal, direction: Direction, cells:
         expect scene.picture.at(nearest(middle.x), nearest(middle.y)) == :wood
       }
     }
-    :in_the_way(:fence) => match direction {
-      :up => scene.expect_red_box(field.left, field.top, field.width, 0)
-      :down => scene.expect_red_box(field.left, field.top + field.height, field.width, 0)
-      :left => scene.expect_red_box(field.left, field.top, 0, field.height)
-      :right => scene.expect_red_box(field.left + field.width, field.top, 0, field.height)
+    :in_the_way(:fence) => {
+      (left, top, width, height) = field.bounds_of(rope.goat)
+      match direction {
+        :up => scene.expect_red_box(left, top, width, 0)
+        :down => scene.expect_red_box(left, top + height, width, 0)
+        :left => scene.expect_red_box(left, top, 0, height)
+        :right => scene.expect_red_box(left + width, top, 0, height)
+      }
     }
     :rope_too_short => {
       line = trace_rope(rope, app.game.paddock.posts).map(point => field.locate(point))
@@ -249,6 +251,15 @@ test "a fence that's in the way turns red, and the rope stays as it was" {
   app = after(walk)
   expect shows(app, fence, :alarm)
   expect shows(app, rope, :rope) and not shows(app, rope, :alarm)
+}
+
+test "only the piece of fence in front of her is marked, and with no colors gaps set it apart" {
+  picture = paint_scene(after("UUUU", paddock_index: 3), 80, 22)
+
+  // She's on (4, 0), whose pixels are 25 to 30.
+  marked = List.filled_by(80, x => x).filter(x => picture.at(x, 0) is :alarm | :white)
+  blank = List.filled_by(80, x => x).filter(x => not picture.at(x, 0).is_ink)
+  expect marked == [24, 25, 26, 27, 28, 29, 30, 31] and blank == [22, 23, 32, 33]
 }
 
 test "she's drawn facing the way that she last went sideways" {
