@@ -49,9 +49,17 @@ pub fn is_red(color: Color) -> Bool {
 }
 
 // In Oklab, a difference of 0.02 can just be seen.
-pub fn are_distinct(first: Color, second: Color) -> Bool {
+pub fn are_distinct(first: Color, second: Color) -> Bool { difference(first, second) > 0.1 }
+
+pub fn difference(first: Color, second: Color) -> F64 {
   (a, b) = (oklab(first), oklab(second))
-  (a.0 - b.0).hypot(a.1 - b.1).hypot(a.2 - b.2) > 0.1
+  (a.0 - b.0).hypot(a.1 - b.1).hypot(a.2 - b.2)
+}
+
+// How far a color is from gray.
+pub fn chroma(color: Color) -> F64 {
+  (_, a, b) = oklab(color)
+  a.hypot(b)
 }
 
 fn oklab(color: Color) -> (F64, F64, F64) {

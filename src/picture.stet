@@ -5,9 +5,10 @@ import extra/tui { Color, Frame, Style }
 // `indexed` is for a terminal with 256 colors, where the nearest to grass would be gray, and
 // `basic` for one with 16. One with none shows just the paints that are ink, and `blame` as
 // shading.
+// No two of the 256 greens make a quiet check, so the grass there is all one.
 pub table Paint | rich: Color         | indexed: u8 | basic: Color  | is_ink: Bool {
-  grass         | :rgb(52, 122, 48)   | 28          | :green        | false
-  pale_grass    | :rgb(60, 133, 54)   | 64          | :green        | false
+  grass         | :rgb(52, 122, 48)   | 65          | :green        | false
+  pale_grass    | :rgb(60, 133, 54)   | 65          | :green        | false
   hedge         | :rgb(20, 72, 32)    | 22          | :black        | false
   water         | :rgb(44, 110, 205)  | 26          | :blue         | false
   ripple        | :rgb(125, 185, 245) | 117         | :numbered(14) | true

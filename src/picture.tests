@@ -1,4 +1,4 @@
-import ./eye { are_distinct, is_red }
+import ./eye { are_distinct, chroma, difference, is_red }
 
 fn shown(picture: Picture, palette: ColorSupport) -> Frame {
   var frame = Frame.new((picture.width, picture.height / 2))
@@ -48,6 +48,15 @@ test "with any number of colors, what's in the paddock stands out from the grass
   grass = color_shown(each(Paint.grass, :pale_grass), palette)
   paint = each(Paint.water, :bark, :wood, :iron, :rope, :leaf, :pink, :hint, :blame, :white)
   expect are_distinct(color_shown(paint, palette), grass)
+}
+
+test "with 256 colors, the grass and its check are no louder than in true color" {
+  (grass, pale) = (color_shown(:grass, :ansi256), color_shown(:pale_grass, :ansi256))
+  expect difference(grass, pale) <= difference(Paint.grass.rich, Paint.pale_grass.rich)
+  expect chroma(grass) <= chroma(Paint.grass.rich) and chroma(pale) <= chroma(Paint.pale_grass.rich)
+
+  // It's still green, and not gray.
+  expect chroma(grass) > 0.05 and not are_distinct(grass, Paint.pale_grass.rich)
 }
 
 test "with no colors, the grass and the water are blank, and what's on them isn't" {
