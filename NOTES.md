@@ -30,7 +30,7 @@
 - Taking back a step turns her to face the way that she did. She stands calmly then, even if she was chewing or had just been stopped.
 - Clover that she has eaten stays eaten when she walks back, but returns if the step is taken back.
 - Backspace goes back as far as the start of the paddock. R, N and P can't be taken back.
-- A finished paddock shows hearts for three seconds, and then the next one starts. Taking back the last bite in that time keeps her there. The last paddock stays, and N goes from it to the first. It shows a large trophy with its hearts. After the three seconds the hearts go, and the trophy shrinks to the bottom right square, which she and her rope can't reach. She can walk on in a finished paddock, and whatever refuses a step there is drawn in front of the hearts and the trophy.
+- A finished paddock shows hearts for three seconds, and then the next one starts. Taking back the last bite in that time keeps her there. The last paddock stays, and N goes from it to the first. It shows a large trophy with its hearts. After the three seconds the hearts go, and the trophy shrinks to a square on the right that she and her rope can't reach, which may be out of view on a small screen. She can walk on in a finished paddock, and whatever refuses a step there is drawn in front of the hearts and the trophy.
 - With 256 colors or 16, the grass is one plain green.
 - Nothing is saved, so the game always opens at the first paddock.
 

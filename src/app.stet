@@ -15,11 +15,13 @@ pub type App {
   pub readonly mood: Mood = :calm,
   pub readonly faces_left: Bool = false,
   pub readonly beat: Size = 0,  // how many frames of animation have passed since the last step
+  pub readonly has_celebrated: Bool = false,  // only the last paddock stays after that
   pub readonly hint: Hint? = none,
   faced_left: List<Bool> = [],   // before each step that can be taken back
   past_hints: List<Hint?> = [],  // likewise
 }
   claim @game.paddock == paddocks[@paddock_index] and @faced_left.size == @game.past.size
+  claim if @has_celebrated { @game.is_finished() }
 
   // A refusal that's on the screen is true of where she stands now.
   claim if @mood is :stopped(refusal, direction) { @game.reason_against(direction) == refusal }
@@ -141,6 +143,7 @@ pub fn App.undo(edit self) {
   @game.undo()
   if @faced_left.pop() is some(faced_left) { @faces_left = faced_left }
   if @past_hints.pop() is some(hint) { @hint = hint }
+  if not @game.is_finished() { @has_celebrated = false }
   @mood = :calm
 }
 
@@ -162,7 +165,16 @@ pub fn undo_takes_back_step(app: App, direction: Direction, second: Direction?) 
   trial == App { ..app, mood: :calm, beat: trial.beat }
 }
 
-pub fn App.is_animated(self) -> Bool { @mood is not :calm or @game.is_finished() }
+pub fn App.is_celebrating(self) -> Bool { @game.is_finished() and not @has_celebrated }
+
+// Goes on to the next paddock, if there is one.
+pub fn App.end_celebration(edit self) {
+  require @is_celebrating()
+
+  if @is_in_last_paddock() { @has_celebrated = true } else { @move_on(1) }
+}
+
+pub fn App.is_animated(self) -> Bool { @mood is not :calm or @is_celebrating() }
 
 pub fn App.animate(edit self) {
   // Waiting changes neither the game nor the refusal that's shown.

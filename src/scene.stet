@@ -15,10 +15,30 @@ const glow_radius = 1.0  // wide enough to show around a red rope, or a red box
 
 const heart_beats = 4
 
+// The last paddock has nothing here, and neither she nor her rope can reach it.
+const trophy_square = Square { x: 11, y: 4 }
+
 // Returns a picture that covers this many of the terminal's cells.
 pub fn paint_scene(app: App, cells_across: Size, cells_down: Size) -> Picture {
   var picture = Picture.new(cells_across, cells_down, :hedge)
   field = Field.fit(picture.width, picture.height, app.game.now.rope.goat)
+  paint_paddock(edit picture, field, app)
+  if app.is_celebrating() { celebrate(edit picture, field, app) }
+  if app.has_celebrated {
+    sprites.small_trophy.paint(edit picture, field.middle_of(trophy_square), field.square_size())
+  }
+
+  mark_refusal(edit picture, field, app)
+  paint_goat(edit picture, field, app, app.beat)
+  if app.mood is :eating { paint_heart(edit picture, field, app) }
+  if app.hint is some(hint) {
+    paint_arrows(edit picture, field, hint, app.game.now, foreground(picture, field, app))
+  }
+
+  picture
+}
+
+fn paint_paddock(edit picture: Picture, field: Field, app: App) {
   paint_fence(edit picture, field)
   paint_ground(edit picture, field, app.game.paddock)
   if app.hint is some(hint) {
@@ -31,15 +51,6 @@ pub fn paint_scene(app: App, cells_across: Size, cells_down: Size) -> Picture {
 
   paint_posts(edit picture, field, app.game.paddock)
   paint_rope(edit picture, field, app.game, stroke(field), :rope)
-  if app.game.is_finished() { celebrate(edit picture, field, app) }
-  mark_refusal(edit picture, field, app)
-  paint_goat(edit picture, field, app, app.beat)
-  if app.mood is :eating { paint_heart(edit picture, field, app) }
-  if app.hint is some(hint) {
-    paint_arrows(edit picture, field, hint, app.game.now, foreground(picture, field, app))
-  }
-
-  picture
 }
 
 // Returns a picture of just what's in front of the arrows, on plain grass. It has the goat in both

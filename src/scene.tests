@@ -310,6 +310,39 @@ test "the trophy doesn't hide the post or the pond that's in her way" {
   expect app.game.is_finished() and shows(app, square, paint)
 }
 
+test "after the celebration, the trophy has one square to itself, however the rope lies" {
+  var won = after_winning("")
+  won.end_celebration()
+  cells = each(scene_sizes)
+  for (refused, _, _) in every_refusal(won) {
+    scene = Scene.new(refused, cells)
+    expect scene.pixels_of(:rope, at(11, 4)) > 0
+
+    // But for the trophy, the scene is just the paddock, the refusal and the goat.
+    var bare = Picture.new(cells.0, cells.1, :hedge)
+    paint_paddock(edit bare, scene.field, refused)
+    mark_refusal(edit bare, scene.field, refused)
+    paint_goat(edit bare, scene.field, refused, refused.beat)
+    (left, top, width, height) = scene.field.bounds_of(at(11, 4))
+    for y in 0..bare.height {
+      for x in 0..bare.width {
+        if left <= x < left + width and top <= y < top + height {
+          expect bare.at(x, y) is :grass | :pale_grass
+        } else {
+          expect scene.picture.at(x, y) == bare.at(x, y)
+        }
+      }
+    }
+  }
+}
+
+test "after the celebration, every post and pond can be seen" {
+  var app = after_winning("")
+  app.end_celebration()
+  app.walk(:right)
+  expect_squares_as_they_are(app, each(scene_sizes))
+}
+
 test "the trophy doesn't hide a rope that's too short, even on a small screen" {
   app = after_winning("RRRRRDDLLDDLLUUUURRRRDDLLDDD")
   expect app.game.is_finished() and app.is_straining()

@@ -122,6 +122,27 @@ const trophy_drawing = """
 
 pub const trophy = Sprite { small: trophy_drawing, large: trophy_drawing }
 
+// This one fits a square.
+pub const small_trophy = Sprite {
+  small: """
+    YYYYYY
+    YYYYYY
+    .YYYY.
+    ..YY..
+    .hhhh.
+    """,
+  large: """
+    YYYYYYYYY
+    Y.YYYYY.Y
+    Y.YYYYY.Y
+    .YYYYYYY.
+    ...YYY...
+    ....Y....
+    ...YYY...
+    ..hhhhh..
+    """,
+}
+
 pub const clover = Sprite {
   small: """
     ..LL..

@@ -10,7 +10,7 @@ import ./slack_bar { draw_bar }
 
 const beat_time = 300ms
 
-// How long a finished paddock stays on the screen.
+// How long a finished paddock shows its hearts.
 const celebration_time = 3s
 
 // This runs again after every key or timer, so change the state only inside a handler, such as
@@ -18,8 +18,7 @@ const celebration_time = 3s
 pub fn show(edit app: App, palette: ColorSupport) {
   handle_keys(edit app)
   if app.is_animated() and ui.every("beat", beat_time) { app.animate() }
-  has_next = app.game.is_finished() and not app.is_in_last_paddock()
-  if has_next and ui.after("celebration", celebration_time) { app.move_on(1) }
+  if app.is_celebrating() and ui.after("celebration", celebration_time) { app.end_celebration() }
 
   ui.canvas(height: :fixed(1), (edit frame) => {
     draw_bar(edit frame, app.game.slack(), app.game.paddock.reach(), app.is_straining(), palette)

@@ -224,6 +224,26 @@ test "each finished paddock leads to the next, and the last one stays" {
   expect player.app.is_in_last_paddock() and player.app.game.is_finished()
 }
 
+test "the trophy shrinks three seconds after the last bite, even if she walks on" {
+  var player = Player.new()
+  player.press("p" + arrows("DRRRRUURRUURRLLDDDDLLLLUUUURRUURRRLLLLLLLL"))
+
+  // Taking back the last bite and eating it again gets the whole celebration.
+  for _ in 0..2 {
+    player.session.advance(celebration_time - 1s)
+    player.press(arrows("R"))
+    expect player.app.is_celebrating()
+    player.session.advance(1s)
+    shrunk = player.press("").text()
+    expect player.app.has_celebrated and player.press("h").text() == shrunk
+    player.press(backspace)
+    expect player.app.has_celebrated
+    player.press(backspace)
+    expect not player.app.has_celebrated
+    player.press(arrows("L"))
+  }
+}
+
 test "taking back the last bite keeps her in the paddock" {
   var player = Player.new()
   player.press(arrows("URRDRR"))
