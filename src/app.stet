@@ -4,7 +4,7 @@ import ./grid { Direction }
 import ./hint { Hint, first_arrow_count, next_leg }
 import ./layouts { paddocks }
 
-// How the last step went. It shows until the next key, however long a child takes to look.
+// How the last step went. It shows until the next, however long a child takes to look.
 pub type Mood = calm | eating | stopped(Refusal, Direction)
 
 pub type PaddockIndex = Int where 0 <= it < paddocks.size
@@ -148,13 +148,20 @@ pub fn App.undo(edit self) {
 }
 
 // Taking back a step puts everything as it was, apart from her mood and its animation. That's so
-// after a wait too, and after a `second` step that was refused or taken back.
-pub fn undo_takes_back_step(app: App, direction: Direction, second: Direction?) -> Bool {
+// after a wait too, after asking for a hint, and after a `second` step that was refused or taken
+// back.
+pub fn undo_takes_back_step(
+  app: App,
+  direction: Direction,
+  asks: Bool,
+  second: Direction?,
+) -> Bool {
   claim result
 
   var trial = copy app
   trial.walk(direction)
   if trial.mood is :stopped(_, _) { return true }
+  if asks { trial.ask_for_hint() }
   if second is some(next) {
     trial.walk(next)
     if trial.mood is not :stopped(_, _) { trial.undo() }
@@ -170,6 +177,12 @@ pub fn App.is_celebrating(self) -> Bool { @game.is_finished() and not @has_celeb
 // Goes on to the next paddock, if there is one.
 pub fn App.end_celebration(edit self) {
   require @is_celebrating()
+
+  claim if (old self).is_in_last_paddock() {
+    self == App { ..old self, has_celebrated: true }
+  } else {
+    @paddock_index == old @paddock_index + 1 and @is_fresh()
+  }
 
   if @is_in_last_paddock() { @has_celebrated = true } else { @move_on(1) }
 }

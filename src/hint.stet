@@ -73,10 +73,13 @@ pub fn Hint.arrows(self) -> [Arrow] { @leg.steps.first_items(@arrow_count) }
 
 pub fn Hint.reaches_bite(self) -> Bool { @arrow_count >= @leg.steps.size }
 
-// The hint has arrows, and they're the ones that she'd get by asking in this position.
+// The hint has arrows, and they're the ones that she'd get by asking in this position. A child who
+// follows the first isn't refused.
 pub spec fn Hint.is_right_for(self, paddock: Paddock, position: Position) -> Bool {
   lies_among(position.rope, paddock.posts)
     and @leg == next_leg(paddock, position)
     and @arrow_count > 0
     and not position.clover.is_empty()
+    and @leg.steps.first() is some(first)
+    and first.can_be_followed(paddock, position)
 }
