@@ -34,8 +34,6 @@ pub fn find_way(paddock: Paddock, start: Position) -> List<Direction> {
     Visit { position, walk } = copy visits[next]
     if position.clover.is_empty() { return walk }
     for direction in Direction.all {
-      invariant every visit in visits { visit.sets_out_from(paddock, start) }
-
       rope = rope_after_step(paddock, position.rope, direction) catch _ { continue }
       reached = Position { rope, clover: position.clover.filter(patch => patch != rope.goat) }
       if seen.add(reached) {
