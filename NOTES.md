@@ -2,7 +2,7 @@
 
 ## Open questions about the spec
 - **When has the rope come off a post?** A hint marks a post only if the rope will stop touching it. So a post isn't marked if the way just unwinds one of its coils and leaves the rope on it, or just straightens the rope against it. It is marked if the rope comes off and then catches on it again before the bite.
-- **What if the red rope fills an arrow's square?** In the fifth paddock it can double back through one square, and on a small screen that leaves no room beside it. The red is to be in front, and the arrow is to be made out, so the arrow takes just one character's place on the red edge.
+- **What if the red rope fills an arrow's square?** In the fifth paddock it can double back through one square, and at 80 by 24 or less that leaves no room beside it. The red is to be in front, and the arrow is to be made out, so the arrow takes just one character's place on the red edge.
 
 ## Rules that must always hold
 1. The rope catches on a post, and comes loose from it, just where a real one would, even when posts line up. It never passes through a post.
