@@ -1,8 +1,7 @@
 # Notes
 
 ## Open questions about the spec
-- **When has the rope come off a post?** A hint marks a post only if the rope will stop touching it. So a post isn't marked if the way just unwinds one of its coils and leaves the rope on it, or just straightens the rope against it. It is marked if the rope comes off and then catches on it again before the bite.
-- **What if the red rope fills an arrow's square?** In the fifth paddock it can double back through one square, and at 80 by 24 or less that leaves no room beside it. The red is to be in front, and the arrow is to be made out, so the arrow takes just one character's place on the red edge.
+- **Does taking back the last bite empty the dot?** The ticket doesn't name Backspace, and rule 5 says that it puts everything as it was. So the dot empties again, unless she had finished that paddock on an earlier visit. Once she leaves or restarts a finished paddock, its dot is filled for good.
 
 ## Rules that must always hold
 1. The rope catches on a post, and comes loose from it, just where a real one would, even when posts line up. It never passes through a post.
@@ -16,6 +15,9 @@
 9. The arrows that I see are always the right ones for where the goat stands now.
 10. Asking for a hint never changes the goat's square, her rope, the clover or which steps are allowed.
 11. The game can be played with no colors.
+12. A dot is filled only for a paddock that I've finished.
+13. Skipping between paddocks or restarting one never fills or empties a dot.
+14. Exactly one dot is marked, and it's the paddock that I'm in.
 
 ## Other rules
 - Every paddock is 13 squares by 7, whatever the terminal, so resizing never changes a puzzle. The squares grow to fill the screen, and a hedge fills what's left if they'd be stretched by more than a third.
@@ -34,12 +36,19 @@
 - With 256 colors or 16, the grass is one plain green.
 - Nothing is saved, so the game always opens at the first paddock.
 
+### Dots
+- There's a dot for each paddock, in order, and all are empty when the game opens.
+- A dot fills the moment she eats that paddock's last clover, with hints or without. It stays filled when the next paddock starts, and when she comes back, though the paddock itself starts afresh.
+- The marked dot is in brackets, and still shows whether it's filled. None of that needs colors.
+- At 40 columns all ten dots show, and so does the help's H. The whole key help fits 80 columns.
+
 ### Hints
 - The way is the shortest walk that eats all the remaining clover, from where she stands and as her rope lies. Between equal walks, the first step that differs decides, in the order up, down, left, right.
 - H shows the way's next three steps, or fewer if the next bite comes sooner. If the arrows stop short of that bite, H extends them to it. If they reach it, H hides them. In a finished paddock H does nothing. It answers within a tenth of a second.
 - Each step is an arrow on the square that it leads to, pointing like the key to press, and the first stands out. Where the way enters a square twice, the earlier arrow shows. No arrow covers the goat, and clover under one is still plainly clover.
-- An arrow is a character on a dark plate, and the first has a larger plate that's lit. It moves aside within its square for the red and the goat, and may then be half over the square's edge.
-- While arrows show, a post or the stake is marked just if the rope is bent around it now, and will come off it on the way to that bite. The mark is a violet glow, which is shading with no colors. A rope that runs straight past a post isn't bent around it, unless it's coiled there.
+- An arrow is a character on a dark plate, and the first has a larger plate that's lit. It moves aside within its square for the red and the goat, and may then be half over the square's edge. Where a red rope fills the square, it may take one character of the rope's red edge.
+- From 160 by 48 up, an arrow is a drawing on its plate, at least a third of a square long. One that shares its square with clover or a refusal's red may still be a character.
+- While arrows show, a post or the stake is marked just if the rope is bent around it now, and either comes off it on the way to that bite, or by that bite has unwound from it by more than half a turn. Coming off counts even if the rope catches there again, and just straightening against the post doesn't. The mark is a violet glow, which is shading with no colors. A rope that runs straight past a post isn't bent around it, unless it's coiled there.
 - Taking the first arrow's step uses that arrow up, and no new ones come. Any other step clears the hint, as do R, N and P. A refused step leaves it as it is.
 - H leaves a refusal's red as it is, and the red is drawn in front.
 - Taking back a step brings back the hint as it was before that step, or none if there was none. Backspace never takes back an H.
