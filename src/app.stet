@@ -19,6 +19,10 @@ pub type App {
   pub readonly hint: Hint? = none,
   faced_left: List<Bool> = [],   // before each step that can be taken back
   past_hints: List<Hint?> = [],  // likewise
+
+  // The paddocks that were finished when she left or restarted them. Until then, the last bite can
+  // still be taken back.
+  finished_earlier: Set<PaddockIndex> = Set(),
 }
   claim @game.paddock == paddocks[@paddock_index] and @faced_left.size == @game.past.size
   claim if @has_celebrated { @game.is_finished() }
@@ -43,15 +47,28 @@ spec fn App.is_fresh(self) -> Bool {
 
 pub fn App.new(paddock_index: PaddockIndex = 0) -> App {
   claim result.paddock_index == paddock_index and result.is_fresh()
+  claim every index: PaddockIndex { not result.has_finished(index) }
 
   App { paddock_index, game: Game.new(paddocks[paddock_index]) }
+}
+
+// Returns whether a paddock's dot is filled.
+pub fn App.has_finished(self, index: PaddockIndex) -> Bool {
+  @finished_earlier.has(index) or (index == @paddock_index and @game.is_finished())
+}
+
+spec fn App.has_same_dots(self, other: App) -> Bool {
+  every index: PaddockIndex { @has_finished(index) == other.has_finished(index) }
 }
 
 // Starts afresh in the paddock that's this many further on. The first comes after the last.
 pub fn App.move_on(edit self, by_paddocks: Int) {
   claim (@paddock_index - old @paddock_index - by_paddocks) % paddocks.size == 0 and @is_fresh()
+  claim @has_same_dots(old self)
 
-  self = App.new((@paddock_index + by_paddocks).floor_mod(paddocks.size))
+  if @game.is_finished() { @finished_earlier.add(@paddock_index) }
+  fresh = App.new((@paddock_index + by_paddocks).floor_mod(paddocks.size))
+  self = App { ..fresh, finished_earlier: @finished_earlier }
 }
 
 pub fn App.is_in_last_paddock(self) -> Bool { @paddock_index == paddocks.size - 1 }
@@ -79,6 +96,13 @@ pub fn App.walk(edit self, direction: Direction) {
     @arrow_count() == hint.arrow_count - 1 or (@game.is_finished() and @hint is none)
   } else {
     @hint is none
+  }
+
+  // A step empties no dot. It fills this paddock's just if it leaves no clover, and no other.
+  claim every index: PaddockIndex {
+    @has_finished(index)
+      == ((old self).has_finished(index)
+        or (index == @paddock_index and @game.now.clover.size == 0))
   }
 
   outcome = @game.step(direction)
@@ -140,6 +164,9 @@ pub fn App.undo(edit self) {
     @game.past + [@game.now] == (old @game).past
   }
 
+  // It changes no other paddock's dot, nor one that was filled on an earlier visit.
+  claim @finished_earlier == old @finished_earlier
+
   @game.undo()
   if @faced_left.pop() is some(faced_left) { @faces_left = faced_left }
   if @past_hints.pop() is some(hint) { @hint = hint }
@@ -183,6 +210,8 @@ pub fn App.end_celebration(edit self) {
   } else {
     @paddock_index == old @paddock_index + 1 and @is_fresh()
   }
+
+  claim @has_same_dots(old self)
 
   if @is_in_last_paddock() { @has_celebrated = true } else { @move_on(1) }
 }

@@ -42,9 +42,16 @@ fn key_help(app: App, palette: ColorSupport) -> List<Run> {
   ]
 }
 
-// Returns a dot for each paddock, filled in as far as this one.
+// Returns a dot for each paddock, filled if she has finished it. The one that she's in has
+// brackets.
 fn progress(app: App) -> Text {
-  " " + "●".repeat(app.paddock_index + 1) + "○".repeat(paddocks.size - app.paddock_index - 1)
+  var dots = " "
+  for index in 0..paddocks.size {
+    dot = if app.has_finished(index) { "●" } else { "○" }
+    dots.add(if index == app.paddock_index { "[{dot}]" } else { dot })
+  }
+
+  dots
 }
 
 fn handle_keys(edit app: App) {

@@ -3,6 +3,7 @@ import random
 import extra/tui { Frame, Run }
 import ./app { PaddockIndex }
 import ./eye { are_distinct, is_red }
+import ./grid { Direction }
 import ./solver { shortest_walk }
 import ./walks { at }
 
@@ -20,6 +21,8 @@ fn arrows(walk: Str) -> Text {
     .join("")
 }
 
+fn arrow_key(direction: Direction) -> Text { arrows(direction.name.first_bytes(1).upper_ascii()) }
+
 type Player { app: App, session: ui.Session, palette: ColorSupport = :no_color }
 
 fn Player.new(columns: Int = 80, rows: Int = 24) -> Player {
@@ -30,6 +33,12 @@ fn Player.new(columns: Int = 80, rows: Int = 24) -> Player {
 fn Player.press(edit self, keys: Str) -> ignorable Frame {
   @session.send_keys(keys)
   @session.render((edit provider) => with ui.View = edit provider { show(edit @app, @palette) })
+}
+
+// Returns the dots that are on the screen after these keys.
+fn Player.dots_after(edit self, keys: Str) -> Text {
+  screen = @press(keys).text()
+  screen.lines().last()?.words().first() else panic("the last line is blank")
 }
 
 fn has_red(rows: [List<Run>]) -> Bool {
@@ -211,17 +220,109 @@ test "the help's H is lit just while the rope is red and a hint could be shown b
 test "each finished paddock leads to the next, and the last one stays" {
   var player = Player.new()
   for index, paddock in paddocks {
-    expect player.app.paddock_index == index and player.press("").text().count("●") == index + 1
+    expect player.app.paddock_index == index
+      and player.dots_after("") == "●".repeat(index) + "[○]" + "○".repeat(9 - index)
     walk = shortest_walk(paddock) else panic("a paddock can't be finished")
-    player.press(
-      arrows(walk.map(direction => direction.name.first_bytes(1).upper_ascii()).join(""))
-    )
+    player.press(walk.map(arrow_key).join(""))
     expect player.app.game.is_finished()
     player.session.advance(celebration_time)
     player.press("")
   }
 
   expect player.app.is_in_last_paddock() and player.app.game.is_finished()
+}
+
+test "the dots start empty, and skipping only moves the mark" {
+  var player = Player { ..Player.new(), palette: each(palettes) }
+  expect player.dots_after("") == "[○]○○○○○○○○○"
+  expect player.dots_after("p") == "○○○○○○○○○[○]"
+  expect player.dots_after("nnnn") == "○○○[○]○○○○○○"
+}
+
+test "a dot fills at the last bite, and stays filled when the next paddock starts" {
+  var player = Player.new()
+  expect player.dots_after(arrows("URR")) == "[○]○○○○○○○○○"
+  expect player.dots_after(arrows("DRR")) == "[●]○○○○○○○○○" and player.app.is_celebrating()
+  player.session.advance(3s)
+  expect player.dots_after("") == "●[○]○○○○○○○○"
+}
+
+test "a dot stays filled when she skips on, comes back, restarts and finishes again" {
+  var player = Player.new()
+  expect player.dots_after(arrows("URRDRR") + "n") == "●[○]○○○○○○○○"
+  expect player.dots_after("p") == "[●]○○○○○○○○○" and player.app.game == App.new().game
+  for keys in [arrows("U"), "r", arrows("URRDRR")] {
+    expect player.dots_after(keys) == "[●]○○○○○○○○○"
+  }
+
+  expect player.app.game.is_finished()
+}
+
+test "finishing a later paddock fills none of the dots before it" {
+  var player = Player.new()
+  expect player.dots_after("nnn" + arrows("UURRRRLLLDDDDRRR")) == "○○○[●]○○○○○○"
+  player.session.advance(3s)
+  expect player.dots_after("") == "○○○●[○]○○○○○" and player.app.game == App.new(4).game
+}
+
+test "following the hints fills a dot too, and the last paddock alone still gets the trophy" {
+  var player = Player.new()
+  player.press("p")
+  for _ in 0..42 {
+    if player.app.hint is none { player.press("h") }
+    hint = player.app.hint else panic("there's clover left")
+    player.press(arrow_key(hint.arrows()[0].direction))
+  }
+
+  expect player.dots_after("") == "○○○○○○○○○[●]" and player.app.is_celebrating()
+  player.session.advance(3s)
+  expect player.dots_after("") == "○○○○○○○○○[●]" and player.app.has_celebrated
+  expect player.dots_after("n") == "[○]○○○○○○○○●"
+}
+
+test "taking back the last bite puts the dot as it was before that bite" {
+  var player = Player.new()
+  expect player.dots_after(arrows("URRDRRL") + backspace) == "[●]○○○○○○○○○"
+  expect player.dots_after(backspace) == "[○]○○○○○○○○○"
+  expect player.dots_after("np") == "[○]○○○○○○○○○"
+  expect player.dots_after(arrows("URRDRR") + "r") == "[●]○○○○○○○○○"
+  expect player.dots_after(arrows("URRDRR") + backspace) == "[●]○○○○○○○○○"
+}
+
+// The model fills a dot at the bite, and keeps a copy of all the dots for each step to take back.
+test "whatever is pressed, the dots show what she has finished and where she is" (seed: u64) {
+  var player = Player.new(), rng = random.new(seed)
+  var here = 0, filled = [false; 10], past = List<[Bool; 10]>()
+  for _ in 0..60 {
+    match rng.below(12) {
+      0 => {
+        (key, distance) = [("r", 0), ("n", 1), ("p", 9)][rng.below(3)]
+        player.press(key)
+        (here, past) = ((here + distance) % 10, [])
+      }
+      1 | 2 => {
+        player.press(backspace)
+        if past.pop() is some(earlier) { filled = earlier }
+      }
+      3 => {
+        if player.app.game.now.clover.is_empty() and here < 9 { (here, past) = (here + 1, []) }
+        player.session.advance(3s)
+      }
+      else => {
+        // She mostly follows a hint, so as to finish some paddocks.
+        if player.app.hint is none { player.press("h") }
+        any_step = Direction.all[rng.below(4)]
+        hinted = player.app.hint?.leg.steps.first()?.direction else any_step
+        player.press(arrow_key(if rng.below(8) == 0 { any_step } else { hinted }))
+        if player.app.mood is not :stopped(_, _) { past.push(filled) }
+        if player.app.game.now.clover.is_empty() { filled[here] = true }
+      }
+    }
+
+    var expected = filled.map(is_filled => Text(if is_filled { "●" } else { "○" }))
+    expected[here] = "[{expected[here]}]"
+    expect player.dots_after("") == expected.join("")
+  }
 }
 
 test "the trophy shrinks three seconds after the last bite, even if she walks on" {

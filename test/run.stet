@@ -61,14 +61,14 @@ fn main() {
   terminal.add("{backspace}{down}{right}{right}".bytes)
 
   // The second paddock follows by itself.
-  wait_for(terminal, edit screen, "●●○")
+  wait_for(terminal, edit screen, "●[○]○○○○○○○○")
 
   // No hint takes longer to find than the one after this walk in the fifth paddock. The best time
   // counts, since the machine may be busy.
   left = "\x1b[D"
   walk = up.repeat(3) + right.repeat(3) + down.repeat(4) + left.repeat(2) + up.repeat(2)
   terminal.add("nnn{walk}{right}{right}{up}".bytes)
-  wait_for(terminal, edit screen, "●●●●●○")
+  wait_for(terminal, edit screen, "●○○○[○]○○○○○")
   best = List.filled_by(5, _ => time_hint(terminal, edit screen)).min() else panic("it was timed")
   if best > 100ms { panic("H took {best}") }
   terminal.add("q".bytes)
