@@ -26,7 +26,9 @@ pub fn show(edit app: App, palette: ColorSupport) {
 
   ui.canvas((edit frame) => paint_scene(app, frame.columns, frame.rows).show(edit frame, palette))
   ui.row(gap: 2, () => {
-    ui.label(progress(app))
+    // On a narrow screen, it's the help that's cut short.
+    dots = progress(app)
+    ui.label(dots, width: :fixed(dots.char_count()))
     ui.styled_text(key_help(app, palette), wraps: false)
   })
 }

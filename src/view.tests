@@ -195,6 +195,7 @@ test "the key help names H, and all of it fits 80 columns" {
   var player = Player.new()
   help = player.press(arrows(each("", "DRRRR"))).text().lines()[23].trim_end()
   expect help.contains(" H hint ") and help.ends_with("Q quit")
+  expect help.starts_with(" [○]○○○○○○○○○  ←↑↓→ walk ")
 }
 
 test "the help's H is lit just while the rope is red and a hint could be shown but isn't" {
@@ -287,6 +288,12 @@ test "taking back the last bite puts the dot as it was before that bite" {
   expect player.dots_after("np") == "[○]○○○○○○○○○"
   expect player.dots_after(arrows("URRDRR") + "r") == "[●]○○○○○○○○○"
   expect player.dots_after(arrows("URRDRR") + backspace) == "[●]○○○○○○○○○"
+}
+
+test "at 40 by 10, all ten dots and the help's H show" {
+  var player = Player { ..Player.new(40, 10), palette: each(palettes) }
+  expect player.dots_after(arrows("URRDRR") + "nnnnnn") == "●○○○○○[○]○○○"
+  expect player.press("").text().lines()[9].contains(" H hint")
 }
 
 // The model fills a dot at the bite, and keeps a copy of all the dots for each step to take back.
