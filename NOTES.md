@@ -2,6 +2,7 @@
 
 ## Open questions about the spec
 - **Does taking back the last bite empty the dot?** The ticket doesn't name Backspace, and rule 5 says that it puts everything as it was. So the dot empties again, unless she had finished that paddock on an earlier visit. Once she leaves or restarts a finished paddock, its dot is filled for good.
+- **Is the half turn measured at the bite?** It is, and exactly half a turn isn't enough. So in 30 positions a post stays unmarked although the way unwinds a little over half a turn from it, since it winds some back on before the bite. One is ↑→→→↓↓←←↑↑→→↓↓←← in the fifth paddock.
 
 ## Rules that must always hold
 1. The rope catches on a post, and comes loose from it, just where a real one would, even when posts line up. It never passes through a post.

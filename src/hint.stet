@@ -1,6 +1,6 @@
 // What a child is shown when she asks for the way.
 import ./game { Position, reason_against_step, rope_after_step }
-import ./grid { Direction, Square }
+import ./grid { Direction, Offset, Square }
 import ./paddock { Paddock }
 import ./rope { Rope }
 import ./sweep { lies_among }
@@ -13,7 +13,8 @@ pub const first_arrow_count = 3
 pub data Arrow { direction: Direction, square: Square }
 
 // The part of the way that ends with the next bite, and the posts that the rope is bent around at
-// its start and comes off during it.
+// its start, and either comes off during it or has unwound from by more than half a turn at its
+// end.
 pub data Leg { steps: List<Arrow>, posts_to_blame: List<Square> }
 
 pub fn next_leg(paddock: Paddock, start: Position) -> Leg {
@@ -28,11 +29,13 @@ pub fn next_leg(paddock: Paddock, start: Position) -> Leg {
     pulled = rope_after_step(paddock, rope, direction) catch _ { panic("the way is never refused") }
     steps.push(Arrow { direction, square: pulled.goat })
     kept = min(kept, shared_contacts(rope, pulled))
-    if start.clover.has(pulled.goat) { break }
     rope = pulled
+    if start.clover.has(rope.goat) { break }
   }
 
-  Leg { steps, posts_to_blame: bends_from(start.rope, kept) }
+  // Of the contacts that are kept, the rope can only have turned about the last.
+  is_unwound = kept > 0 and unwinds_over_half_turn(start.rope, rope, kept - 1)
+  Leg { steps, posts_to_blame: bends_from(start.rope, if is_unwound { kept - 1 } else { kept }) }
 }
 
 // Counts the contacts, from the stake on, where both ropes go the same way around the same post.
@@ -45,14 +48,44 @@ fn shared_contacts(one: Rope, other: Rope) -> Size {
   one.contacts.size
 }
 
+// Returns whether `after` goes more than half a turn less far around the post at contact `i`. Both
+// ropes have to arrive there in the same way.
+fn unwinds_over_half_turn(before: Rope, after: Rope, i: Size) -> Bool {
+  (half_turns_before, leaving_before) = winding_at(before, i)
+  (half_turns_after, leaving_after) = winding_at(after, i)
+  match half_turns_before - half_turns_after {
+    // If it unwinds by over half a turn, the shorter turn to its new heading is the way it's wound.
+    1 => leaving_before.spin_to(leaving_after) == before.contacts[i].spin
+    lost => lost > 1
+  }
+}
+
+// Returns how many whole half turns the rope makes at contact `i`, and the heading that it leaves
+// on.
+fn winding_at(rope: Rope, i: Size) -> (Int, Offset) {
+  contact = rope.contacts[i]
+  (arriving, leaving) = headings_at(rope, i)
+  has_odd_half = match arriving.spin_to(leaving) {
+    some(spin) => spin != contact.spin
+    none => arriving.dot(leaving) < 0
+  }
+
+  (2 * contact.coils + if has_odd_half { 1 } else { 0 }, leaving)
+}
+
+// Returns the headings on which the rope arrives at contact `i`, and leaves it.
+fn headings_at(rope: Rope, i: Size) -> (Offset, Offset) {
+  corners = [rope.stake] + rope.contacts.map(contact => contact.post) + [rope.goat]
+  (corners[i].to(corners[i + 1]), corners[i + 1].to(corners[i + 2]))
+}
+
 // Returns the posts that the rope is bent around, from its contact `first` on. That leaves out any
 // that it just runs straight past.
 fn bends_from(rope: Rope, first: Size) -> List<Square> {
-  corners = [rope.stake] + rope.contacts.map(contact => contact.post) + [rope.goat]
   var posts = List<Square>()
   for i in first..rope.contacts.size {
     contact = rope.contacts[i]
-    (arriving, leaving) = (corners[i].to(contact.post), contact.post.to(corners[i + 2]))
+    (arriving, leaving) = headings_at(rope, i)
     is_straight = arriving.cross(leaving) == 0 and arriving.dot(leaving) > 0
     if contact.coils > 0 or not is_straight { posts.push_unique(contact.post) }
   }

@@ -1,3 +1,4 @@
+import math { pi, tau }
 import random
 import ./app { App, PaddockIndex }
 import ./atlas { Atlas }
@@ -31,6 +32,8 @@ test arrows_after {
   4, "HULBBB"            => "U42 U41 R51"
   4, "UHB"               => ""
   4, "HUHHB"             => "U42 U41 R51"
+  5, "URRRRRRDDLLUURRRH" => "L82 L72 D73"
+  5, "URRRDDLLUURRDH"    => "U62 U61 R71"
   8, "H"                 => "U21 U20 R30"
   8, "HL"                => "U21 U20 R30"
   9, "DRRRRURRRUUUUH"    => "D83 D84 D85"
@@ -50,12 +53,24 @@ test blamed_after {
   9, "DRRRRURRRUUUUH"       => [at(4, 5), at(7, 4)]
   9, "DRRRRURRRUUUUHDDD"    => []
   5, "URRRUULLDDRRUULLDDHH" => [at(5, 1)]
+  5, "URRRRRRDDLLUURRRH"    => [at(8, 3)]
+  5, "URRRDDLLUURRDH"       => []
+}
+
+test "a post that keeps the rope is to blame only if it has lost over half a turn at the bite" {
+  // This way unwinds exactly half a turn.
+  expect blamed_after(5, "URRRDDLLUULH") == []
+
+  // This one unwinds a little more than that, but winds some back on before the bite.
+  expect blamed_after(5, "URRRDDLLUURRDDLLH") == []
+  expect blamed_after(5, "URRRDDLLUURRDDLLUH") == [at(5, 3)]
 }
 
 test "a second H shows all the steps to the bite, and walking them uses them up" {
   (paddock_number, walk, way, bite) = each(
     (4, "UURRRRDDDD", "UUULLLDDDDRRR", at(8, 5)),
     (5, "URRRUULLDDRRUULLDD", "UURRDDLLUURRDRRR", at(9, 1)),
+    (5, "URRRDDLLUURRD", "UURRR", at(9, 1)),
     (8, "", "UURRRRRRRR", at(10, 0)),
   )
   var app = played(paddock_number, walk + "HH")
@@ -107,6 +122,22 @@ fn is_bent_around(rope: Rope, post: Square) -> Bool {
   false
 }
 
+// How far the rope goes around a post, in radians, over all the places where it touches it.
+fn angle_around(rope: Rope, post: Square) -> F64 {
+  corners = [rope.stake] + rope.contacts.map(contact => contact.post) + [rope.goat]
+  var total = 0.0
+  for i, contact in rope.contacts {
+    if contact.post != post { continue }
+    way = if contact.spin is :clockwise { 1.0 } else { -1.0 }
+    turn = way * (bearing(post, corners[i + 2]) - bearing(corners[i], post))
+    total += turn - tau * (turn / tau + 1e-9).floor() + tau * F64(contact.coils)
+  }
+
+  total
+}
+
+fn bearing(from: Square, to: Square) -> F64 { F64(to.y - from.y).atan2(F64(to.x - from.x)) }
+
 fn distance(from: Square, to: Square) -> F64 { F64(to.x - from.x).hypot(F64(to.y - from.y)) }
 
 test "from every position in every paddock, the leg has the right steps and blames the right posts" {
@@ -120,7 +151,9 @@ test "from every position in every paddock, the leg has the right steps and blam
     ropes = expected_leg(atlas, i).map(step => step.1.rope)
     to_blame = paddock.posts.filter(post => {
       comes_off = ropes.any(rope => rope.contacts.all(contact => contact.post != post))
-      comes_off and is_bent_around(place.position.rope, post)
+      at_bite = ropes.last() else return false
+      unwound = angle_around(place.position.rope, post) - angle_around(at_bite, post)
+      (comes_off or unwound > pi + 1e-9) and is_bent_around(place.position.rope, post)
     })
 
     expect Set.of(leg.posts_to_blame) == Set.of(to_blame)

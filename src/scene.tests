@@ -512,6 +512,10 @@ test "just the posts to blame are marked, and only while arrows show" {
   expect_marks_after(9, "DRRRRURRRUUUUHDDD", [])
   expect_marks_after(5, "URRRUULLDDRRUULLDDHH", [at(5, 1)])
 
+  // The way unwinds the rope from a post without taking it off, and then hardly unwinds a coil.
+  expect_marks_after(5, "URRRRRRDDLLUURRRH", [at(8, 3)])
+  expect_marks_after(5, "URRRDDLLUURRDH", [])
+
   // A red rope goes all around the stake, and then is coiled four times on a post.
   expect_marks_after(5, "URRRDDLLLLLUURRDDDH", [at(2, 3)])
   expect_marks_after(5, "URRRDDDRRRULLLLLU" + "URRDDLLU".repeat(3) + "URRDRH", [at(5, 3)])

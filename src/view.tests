@@ -180,6 +180,7 @@ test "with any number of colors, H puts arrows on the squares that they lead to"
     (4, "", "hr", ""),
     (8, "", "h" + arrows("L"), "↑20 →30 [↑21]"),
     (9, "DRRRRURRRUUUU", "h", "[↓83] ↓84 ↓85"),
+    (5, "URRRRRRDDLLUURRR", "h", "←72 [←82] ↓73"),
     (5, "URRRUULLDDRRUULLDD", "hh", "↑40 →50 →60 [↑41] ↓61 →71 →81 →91 ←52 ↓62"),
   )
   var player = Player { ..Player.new(), palette: each(palettes) }
