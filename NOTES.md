@@ -48,7 +48,7 @@
 - H shows the way's next three steps, or fewer if the next bite comes sooner. If the arrows stop short of that bite, H extends them to it. If they reach it, H hides them. In a finished paddock H does nothing. It answers within a tenth of a second.
 - Each step is an arrow on the square that it leads to, pointing like the key to press, and the first stands out. Where the way enters a square twice, the earlier arrow shows. No arrow covers the goat, and clover under one is still plainly clover.
 - An arrow is a character on a dark plate, and the first has a larger plate that's lit. It moves aside within its square for the red and the goat, and may then be half over the square's edge. Where a red rope fills the square, it may take one character of the rope's red edge.
-- From 160 by 48 up, an arrow is a drawing on its plate, at least a third of a square long. One that shares its square with clover or a refusal's red may still be a character.
+- From 160 by 48 up, an arrow is a drawing on its plate, at least a third as long as its square is in that direction. It's still a character on clover, and where a refusal's red leaves no room.
 - While arrows show, a post or the stake is marked just if the rope is bent around it now, and either comes off it on the way to that bite, or by that bite has unwound from it by more than half a turn. Coming off counts even if the rope catches there again, and just straightening against the post doesn't. The mark is a violet glow, which is shading with no colors. A rope that runs straight past a post isn't bent around it, unless it's coiled there.
 - Taking the first arrow's step uses that arrow up, and no new ones come. Any other step clears the hint, as do R, N and P. A refused step leaves it as it is.
 - H leaves a refusal's red as it is, and the red is drawn in front.

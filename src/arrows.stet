@@ -1,10 +1,16 @@
-// Paints a hint's arrows. Each is a character on a plate, like a key, since one that's made of so
-// few pixels looks like clover when there are no colors.
+// Paints a hint's arrows, each on a plate, like a key. In a large square an arrow is drawn in
+// pixels. In a small one it's a character, since so few pixels look like clover with no colors.
 import ./field { Field }
 import ./game { Position }
 import ./grid { Direction, Square }
-import ./hint { Hint }
+import ./hint { Arrow, Hint }
 import ./picture { Picture, Sign }
+
+// In pixels. Squares are at least this large from 160 by 48 up.
+const large_square_size = 12
+
+// An arrow that's drawn around the pixel at (x, y), and goes `radius` pixels each way from it.
+data Drawing { x: Int, y: Int, radius: Int }
 
 table glyph(direction: Direction) -> Str {
   :up    => "↑"
@@ -25,10 +31,79 @@ pub fn paint_arrows(
   var taken = Set.of([now.rope.goat])
   for i, arrow in hint.arrows() {
     if not taken.add(arrow.square) { continue }
-    (column, row) = best_cell(picture, field, arrow.square, front) else continue
-    sign = Sign { column, row, text: glyph(arrow.direction), is_lit: i == 0 }
-    paint_plate(edit picture, field, arrow.square, sign, now.clover.has(arrow.square), front)
-    picture.signs.push(sign)
+    (is_lit, is_on_clover) = (i == 0, now.clover.has(arrow.square))
+    if not is_on_clover and best_drawing(field, arrow.square, is_lit, front) is some(drawing) {
+      paint_drawing(edit picture, field, arrow, drawing, is_lit, front)
+    } else if best_cell(picture, field, arrow.square, front) is some((column, row)) {
+      sign = Sign { column, row, text: glyph(arrow.direction), is_lit }
+      paint_plate(edit picture, field, arrow.square, sign, is_on_clover, front)
+      picture.signs.push(sign)
+    }
+  }
+}
+
+// Returns the largest drawing that the goat and the red leave room for, from about half of the
+// square down to a third, as near its middle as can be. Returns none if the square is too small.
+fn best_drawing(field: Field, square: Square, is_lit: Bool, front: Picture) -> Drawing? {
+  size = field.square_size()
+  if size < large_square_size { return none }
+  (left, top, width, height) = field.bounds_of(square)
+
+  // It needs a rim of plate inside the square, and a lit plate needs a dark edge beyond that.
+  clearance = if is_lit { 2 } else { 1 }
+  for radius in reverse size / 6..=(size + 2) / 4 {
+    var drawings = List<Drawing>()
+    for y in top + radius + 1..top + height - radius - 1 {
+      for x in left + radius + 1..left + width - radius - 1 {
+        drawings.push(Drawing { x, y, radius })
+      }
+    }
+
+    drawings.sort_by(it => (it.x - left - width / 2).pow(2) + (it.y - top - height / 2).pow(2))
+    for drawing in drawings {
+      if is_free_around(front, drawing.x, drawing.y, radius + clearance) { return drawing }
+    }
+  }
+
+  none
+}
+
+fn is_free_around(front: Picture, middle_x: Int, middle_y: Int, radius: Int) -> Bool {
+  for y in middle_y - radius..=middle_y + radius {
+    for x in middle_x - radius..=middle_x + radius {
+      if not is_free(front, x, y) { return false }
+    }
+  }
+
+  true
+}
+
+// Like a character, the arrow is dark on a larger plate if it's lit, and otherwise bright.
+fn paint_drawing(
+  edit picture: Picture,
+  field: Field,
+  arrow: Arrow,
+  drawing: Drawing,
+  is_lit: Bool,
+  front: Picture,
+) {
+  Drawing { x: middle_x, y: middle_y, radius } = drawing
+  reach = radius + field.square_size() / large_square_size * if is_lit { 2 } else { 1 }
+  (left, top, width, height) = field.bounds_of(arrow.square)
+  for y in max(middle_y - reach, top)..min(middle_y + reach + 1, top + height) {
+    for x in max(middle_x - reach, left)..min(middle_x + reach + 1, left + width) {
+      paint_plate_pixel(edit picture, x, y, is_lit, front)
+    }
+  }
+
+  // The back half is the shaft, and the front half is the head.
+  (dx, dy) = (arrow.direction.dx, arrow.direction.dy)
+  for along in -radius..=radius {
+    half_width = if along < 0 { radius / 3 } else { radius - along }
+    for across in -half_width..=half_width {
+      (x, y) = (middle_x + along * dx + across * dy, middle_y + along * dy + across * dx)
+      picture.fill(x, y, 1, 1, if is_lit { :black } else { :hint })
+    }
   }
 }
 
@@ -68,8 +143,8 @@ fn crowding(picture: Picture, front: Picture, column: Int, row: Int) -> Int {
   count
 }
 
-// A lit sign has a larger plate, which is lit too, but dark where it meets what's in front. The two
-// would run together with no colors. On clover, any plate is dark and as small as can be.
+// A lit sign has a larger plate, which is lit too. On clover, any plate is dark and as small as can
+// be.
 fn paint_plate(
   edit picture: Picture,
   field: Field,
@@ -89,12 +164,16 @@ fn paint_plate(
   for y in 2 * sign.row + 1 - margin..2 * sign.row + 1 + margin {
     for x in max(sign.column - margin, left)..min(sign.column + 1 + margin, left + width) {
       is_inside = top <= y < top + height or y / 2 == sign.row
-      if not is_inside or not is_free(front, x, y) { continue }
-      is_clear =
-        Direction.all.all(side => front.get(x + side.dx, y + side.dy) is none | some(:grass))
-      picture.fill(x, y, 1, 1, if is_lit and is_clear { :hint } else { :black })
+      if is_inside { paint_plate_pixel(edit picture, x, y, is_lit, front) }
     }
   }
+}
+
+// A lit plate is dark where it meets what's in front. The two would run together with no colors.
+fn paint_plate_pixel(edit picture: Picture, x: Int, y: Int, is_lit: Bool, front: Picture) {
+  if not is_free(front, x, y) { return }
+  is_clear = Direction.all.all(side => front.get(x + side.dx, y + side.dy) is none | some(:grass))
+  picture.fill(x, y, 1, 1, if is_lit and is_clear { :hint } else { :black })
 }
 
 fn is_free(front: Picture, x: Int, y: Int) -> Bool { front.get(x, y) == :grass }

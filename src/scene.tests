@@ -104,11 +104,13 @@ fn every_refusal(start: App) -> List<(App, Refusal, Direction)> {
   refusals
 }
 
-fn Scene.red_pixels(self) -> List<(Int, Int)> {
+fn Scene.red_pixels(self) -> List<(Int, Int)> { @pixels_with(:alarm) }
+
+fn Scene.pixels_with(self, paint: Paint) -> List<(Int, Int)> {
   var pixels = List<(Int, Int)>()
   for y in 0..@picture.height {
     for x in 0..@picture.width {
-      if @picture.at(x, y) == :alarm { pixels.push((x, y)) }
+      if @picture.at(x, y) == paint { pixels.push((x, y)) }
     }
   }
 
@@ -361,17 +363,83 @@ fn Scene.is_on(self, sign: Sign, square: Square) -> Bool {
   left <= sign.column < left + width and top - 1 <= 2 * sign.row < top + height
 }
 
+// An arrow that's drawn in pixels, as it's read back from the picture.
+data Drawn { direction: Direction, length: Int, is_lit: Bool }
+
+// Returns none if the square has no such arrow. A lit one is the dark that's closed in by the
+// hint's paint, and any other is that paint itself.
+fn Scene.drawn_on(self, square: Square) -> Drawn? {
+  if @picture.signs.any(sign => @is_on(sign, square)) { return none }
+  (left, top, width, height) = @field.bounds_of(square)
+  var bright = List<(Int, Int)>(), dark = List<(Int, Int)>()
+  for y in top..top + height {
+    for x in left..left + width {
+      if @picture.at(x, y) == :hint { bright.push((x, y)) }
+      if @picture.at(x, y) == :black { dark.push((x, y)) }
+    }
+  }
+
+  if bright.is_empty() { return none }
+  closed_in = dark.filter(((x, y)) => {
+    Direction.all.all(side => {
+      var (next_x, next_y) = (x, y)
+      while @picture.get(next_x, next_y) == :black {
+        (next_x, next_y) = (next_x + side.dx, next_y + side.dy)
+      }
+
+      left <= next_x < left + width
+        and top <= next_y < top + height
+        and @picture.at(next_x, next_y) == :hint
+    })
+  })
+
+  is_lit = not closed_in.is_empty()
+  pixels = if is_lit { closed_in } else { bright }
+  [direction] = Direction.all.filter(way => is_arrow(widths_toward(way, pixels))) else {
+    panic("what's on {square} doesn't point one way")
+  }
+
+  Drawn { direction, length: widths_toward(direction, pixels).size, is_lit }
+}
+
+// Returns how wide a shape is at each place along a direction.
+fn widths_toward(direction: Direction, pixels: [(Int, Int)]) -> List<Int> {
+  places = pixels.map(((x, y)) => x * direction.dx + y * direction.dy).sorted()
+  List.filled_by(
+    places[places.size - 1] - places[0] + 1,
+    i => places.count(p => p == places[0] + i),
+  )
+}
+
+// An arrow has an even shaft, and then a wider head that narrows to a point.
+fn is_arrow(widths: [Int]) -> Bool {
+  head = widths.find_where(width => width != widths[0]) else return false
+  head >= 2
+    and widths[head] > widths[0]
+    and widths[head..].reversed() == List.filled_by(widths.size - head, i => 2 * i + 1)
+}
+
+// Each square but the goat's has its earliest arrow, either drawn or as a character.
 fn Scene.expect_arrows(self, hint: Hint, goat: Square) {
   all = hint.arrows()
   earliest = Set.of(all.map(arrow => arrow.square)).keys().filter(square => square != goat)
   signs = @picture.signs
-  expect signs.size == earliest.size
   expect Set.of(signs.map(sign => (sign.column, sign.row))).size == signs.size
-  for i, sign in signs {
-    arrow = all.first_where(arrow => arrow.square == earliest[i]) else panic("it's one of them")
-    expect @is_on(sign, arrow.square) and sign.is_lit == (i == 0)
+  var signs_seen = 0
+  for i, square in earliest {
+    arrow = all.first_where(arrow => arrow.square == square) else panic("it's one of them")
+    if @field.square_size() >= 12 and @drawn_on(square) is some(drawn) {
+      expect drawn.direction == arrow.direction and drawn.is_lit == (i == 0)
+      continue
+    }
+
+    sign = signs[signs_seen]
+    expect @is_on(sign, square) and sign.is_lit == (i == 0)
     expect sign.text == ["↑", "↓", "←", "→"][Int(arrow.direction)]
+    signs_seen += 1
   }
+
+  expect signs_seen == signs.size
 }
 
 // A red rope that doubles back through a square can leave it no cell that's clear of the red, the
@@ -410,12 +478,17 @@ fn expect_little_hidden(app: App, plain: Scene, hinted: Scene) {
     }
   }
 
+  // A plate may cover the heart that floats off after a bite, whose glint is white too.
+  var heart = Picture.new(seen.width, seen.height / 2, :grass)
+  if app.mood is :eating { paint_heart(edit heart, plain.field, app) }
+
   var hidden_leaves = 0
   for y in 0..seen.height {
     for x in 0..seen.width {
       paint = plain.picture.at(x, y)
       if seen.at(x, y) == paint { continue }
-      expect paint is not :alarm | :white and seen.at(x, y) != :alarm and goat.at(x, y) == :grass
+      expect paint is not :alarm | :white or heart.at(x, y) == :white
+      expect seen.at(x, y) != :alarm and goat.at(x, y) == :grass
       if paint == :leaf { hidden_leaves += 1 }
     }
   }
@@ -486,15 +559,82 @@ test "at any size, the arrows stay still while she tugs, steps back or chews" {
   (walk, paddock_index) = each(("RRRRR", 0), ("RRU", 0), ("UURRRRDDDD", 3), ("L", 7))
   cells = each(scene_sizes)
   var plain = after(walk, paddock_index), app = with_all_arrows(plain)
-  signs = Scene.new(app, cells).picture.signs
+  first = Scene.new(app, cells)
   for _ in 0..=heart_beats {
     scene = Scene.new(app, cells)
     scene.expect_arrows(app.hint else panic("there's clover left"), app.game.now.rope.goat)
     expect_little_hidden(app, Scene.new(plain, cells), scene)
-    expect scene.picture.signs == signs
+    expect scene.picture.signs == first.picture.signs
+    expect scene.pixels_with(:hint) == first.pixels_with(:hint)
     app.animate()
     plain.animate()
   }
+}
+
+test "at 200 by 55, the arrows are at least a third of a square long, and the first stands out" {
+  scene = Scene.new(played(4, "H"), (200, 53))
+  for i, arrow in [
+    (at(4, 2), Direction.up),
+    (at(4, 1), Direction.up),
+    (at(5, 1), Direction.right),
+  ] {
+    drawn = scene.drawn_on(arrow.0) else panic("it's only a character")
+    (_, _, width, height) = scene.field.bounds_of(arrow.0)
+    expect drawn.direction == arrow.1 and drawn.is_lit == (i == 0)
+    expect 3 * drawn.length >= max(width, height)
+  }
+}
+
+// `plain` is the game with no hint. A square may be stretched, so it's measured along its arrow.
+fn expect_large_arrows(plain: App, cells: (Size, Size)) {
+  app = with_all_arrows(plain)
+  (hint, now) = (app.hint else panic("there's clover left"), app.game.now)
+  scene = Scene.new(app, cells)
+  scene.expect_arrows(hint, now.rope.goat)
+  scene.expect_marks(hint.leg.posts_to_blame)
+  expect_little_hidden(app, Scene.new(plain, cells), scene)
+
+  red = scene.red_pixels()
+  for arrow in hint.arrows() {
+    (left, top, width, height) = scene.field.bounds_of(arrow.square)
+    has_red = red.any(((x, y)) => left <= x < left + width and top <= y < top + height)
+    if has_red or now.clover.has(arrow.square) or arrow.square == now.rope.goat { continue }
+    drawn = scene.drawn_on(arrow.square) else panic("{arrow.square} has only a character")
+    expect 3 * drawn.length >= if drawn.direction.dx == 0 { height } else { width }
+  }
+}
+
+test "from 160 by 48 up, an arrow is large even where the goat reaches into its square" {
+  set_time_limit(120s)
+
+  // She stands, chews, tugs, and steps back from the stake and from the fence on three sides.
+  (paddock_number, keys) = each(
+    (4, ""),
+    (1, "RRU"),
+    (2, "DDRRRUUUULLD"),  // Her heart is on an arrow's square.
+    (4, "UURRRRDDDD"),
+    (8, "L"),
+    (1, "ULLLLLDL"),
+    (1, "UUUU"),
+    (1, "DDDD"),
+    (9, "DLL"),
+  )
+
+  // The bar and the help take two rows. The goat is widest in squares of 12, 18 and 27 pixels.
+  cells = each((160, 46), (160, 70), (240, 46), (200, 53), (240, 66), (240, 90), (360, 99))
+  expect_large_arrows(played(paddock_number, keys), cells)
+}
+
+test "at any size from 160 by 48 up, after any walk, the arrows are large" (
+  paddock_index: PaddockIndex,
+  walk: List<Direction>,
+  more_columns: u8,
+  more_rows: u8,
+) {
+  var app = App.new(paddock_index)
+  for direction in walk { app.walk(direction) }
+  if app.game.is_finished() { return }
+  expect_large_arrows(app, (160 + Int(more_columns), 46 + Int(more_rows) / 4))
 }
 
 fn expect_marks_after(paddock_number: Int, keys: Str, blamed: [Square]) {
