@@ -16,7 +16,9 @@ A puzzle for children, in the terminal. Walk the goat to all of her clover. Her 
 
 The bar at the top is the rope that she has left. If the rope is too short for a step, she tugs at it, and the rope and the bar turn red. If a post, a pond or the fence is in the way, that gets a red box instead. Her rope can pass over a pond, but she can't.
 
-If she's stuck, press H, which lights up when the rope is red. Arrows show the shortest way to finish, and the lit one is the key to press next. A violet glow marks each post that the rope has to come off. The arrows are used up as she follows them, and go if she steps another way.
+If she's stuck, press H, which lights up when the rope is red. Arrows show the shortest way to finish, and the lit one is the key to press next. A violet glow marks each post that the rope has to come off, or unwind from by more than half a turn. The arrows are used up as she follows them, and go if she steps another way.
+
+The dots at the bottom are the ten paddocks. One fills when she finishes it, and the one that she's in has brackets, as in `●○[○]○○○○○○○`. Nothing is saved, so they start empty each time.
 
 It's best in color, in a terminal of at least 80 by 24. In a smaller one, the view follows the goat.
 
@@ -29,9 +31,10 @@ These hold for any layout of posts and any walk, and not just in the ten paddock
 - The goat is never on a post or in a pond, and the rope that's paid out is never more than she has.
 - A step is refused just when the fence, a post or a pond is in the way, or the rope would be too short, counting its coils. A refused step leaves the goat's square, the rope and the clover as they were. Any other moves her one square, and she eats just the clover that's there.
 - The reason that's handed to the screen is the true one for where she stands. Waiting doesn't change it, and a step that's taken or taken back clears it.
-- Taking back a step puts the goat, the way she faces, the rope, the clover and the hint as they were. Restarting or changing the paddock starts it afresh.
+- Taking back a step puts the goat, the way she faces, the rope, the clover, the hint and the dots as they were. Restarting or changing the paddock starts it afresh.
 - Asking for a hint changes nothing but the hint. It has up to three arrows at first, then all of them, then none. A refused step leaves it as it is, and any step but the first arrow's clears it.
 - A hint that's handed to the screen is never out of date. Its steps and its posts are the ones that she'd get by asking where she stands now. Its first arrow is on the square that it leads to, and that step is never refused. That the way is the shortest, that it stops at the bite, and which posts are to blame are only tested.
+- No paddock counts as finished when the game opens. A step makes the one that she's in count just if it leaves no clover there, and changes no other. Skipping, restarting, waiting and going on to the next paddock never change which ones count. Drawing those as filled dots, and marking hers, are only tested.
 - The number of eighths of a cell to fill in the bar is in proportion to the slack, and is 0 only when there's none.
 
 The proofs stop short of the keys, the timers and the drawing, which are only tested. They're about calls that return, so they don't rule out a panic, though working out the rope is proved never to loop forever. That src/sweep.stet describes a real rope is checked by the first test below.
@@ -41,6 +44,8 @@ The proofs stop short of the keys, the timers and the drawing, which are only te
 - Every paddock has at least two patches of clover, and can be finished from its start. Since any walk can be retraced, it can be finished wherever she has wandered.
 - From every position that each paddock can get into, the way finishes it in the fewest steps, with ties broken in the order up, down, left, right, by a separate model. The hint runs to the next bite, and blames just the right posts. Random play checks that the other arrows stay as one is used up.
 - In each of those positions, and after each refusal there, every arrow and mark shows at 80 by 24, and the first arrow does at 40 by 10. They leave the goat, most of the clover and the red in view, but for one character where a red rope fills an arrow's square.
+- From 160 by 48 up, every arrow that doesn't share its square with clover or red is at least a third of a square long, points the right way, and leaves the goat and the red in view. That's tried where she reaches farthest into the next square, and after random walks at random sizes.
+- In random play, the dots on the screen are filled and marked as a separate model says. All ten show at 40 by 10.
 - The built program shows the slowest hint within a tenth of a second. Finding it takes about 3 ms.
 - Every paddock after the first is a puzzle. It has a patch of clover where a walk that's at most four steps longer than the best one runs out of rope, just because it passes a post on the wrong side.
 - All through the solution of each paddock, at three sizes of screen, the goat, the posts, the ponds and the uneaten clover are drawn in their own squares and no others. The rope's line passes on the right side of each post, however the rope lies.
