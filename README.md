@@ -23,21 +23,21 @@ The dots at the bottom are the ten paddocks. One fills when she finishes it, and
 It's best in color, in a terminal of at least 80 by 24. In a smaller one, the view follows the goat.
 
 ## What's proved
-These hold for any layout of posts and any walk, and not just in the ten paddocks.
+These hold however she walks. The first five hold for any layout of posts too, and not just in the ten paddocks. All are about what the game works out. Reading the keys, the timers and drawing the screen are only tested.
 
-- The rope catches on a post, coils and comes loose just where a thin, taut rope would, even when posts line up. It never runs through a post or sweeps across one. src/sweep.stet says exactly what that means, and it's proved to allow only one rope after each step.
+- The rope catches on a post, coils and comes loose just where a thin, taut rope would, even when posts line up. It never runs through a post or sweeps across one.
 - The rope that's paid out is its straight stretches, each rounded down to a millionth of a square, and one square for each full coil. The slack is all the rest.
 - Retracing a walk is never refused, and leaves the rope and the slack exactly as they were.
 - The goat is never on a post or in a pond, and the rope that's paid out is never more than she has.
 - A step is refused just when the fence, a post or a pond is in the way, or the rope would be too short, counting its coils. A refused step leaves the goat's square, the rope and the clover as they were. Any other moves her one square, and she eats just the clover that's there.
-- The reason that's handed to the screen is the true one for where she stands. Waiting doesn't change it, and a step that's taken or taken back clears it.
-- Taking back a step puts the goat, the way she faces, the rope, the clover, the hint and the dots as they were. Restarting or changing the paddock starts it afresh.
-- Asking for a hint changes nothing but the hint. It has up to three arrows at first, then all of them, then none. A refused step leaves it as it is, and any step but the first arrow's clears it.
-- A hint that's handed to the screen is never out of date. Its steps and its posts are the ones that she'd get by asking where she stands now. Its first arrow is on the square that it leads to, and that step is never refused. That the way is the shortest, that it stops at the bite, and which posts are to blame are only tested.
-- No paddock counts as finished when the game opens. A step makes the one that she's in count just if it leaves no clover there, and changes no other. Skipping, restarting, waiting and going on to the next paddock never change which ones count. Drawing those as filled dots, and marking hers, are only tested.
-- The number of eighths of a cell to fill in the bar is in proportion to the slack, and is 0 only when there's none.
+- The reason given for a refusal is the true one for where she stands. Waiting doesn't change it, and a step that's taken or taken back clears it.
+- Taking back a step puts the goat, the way she faces, the rope, the clover, the hint and the dots as they were. So taking back the bite that filled a dot empties it again. Restarting or changing the paddock starts it afresh.
+- Asking for a hint changes nothing but the hint. It has up to three steps at first, then all of them, then none. A refused step leaves it as it is, and walking any way but the hint's clears it.
+- A hint is never out of date. Its steps and its posts are the ones that she'd get by asking where she stands now, and its first step is never refused. It's only tested that hints lead to the clover, take the shortest way, stop at the next bite and blame the right posts.
+- No paddock counts as finished when the game opens. Eating a paddock's last clover makes it count, and no other step forward changes which ones do. Nor does skipping, restarting, waiting or going on to the next paddock.
+- The bar's length is in proportion to the slack, rounded up to an eighth of a character. It's empty only when there's no slack.
 
-The proofs stop short of the keys, the timers and the drawing, which are only tested. They're about calls that return, so they don't rule out a panic, though working out the rope is proved never to loop forever. That src/sweep.stet describes a real rope is checked by the first test below.
+The proofs don't rule out a crash or a hang, except that moving the rope never loops forever. What a thin, taut rope does is set out in src/sweep.stet, which is proved to allow only one rope after each step. That a real rope does the same is checked by the first test below.
 
 ## What's tested
 - In all ten paddocks, for every step from every way that the rope can lie, the rope goes around the posts as a real one would, by a separate model. The same is tried on random walks among random posts.
