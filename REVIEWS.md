@@ -23,3 +23,22 @@ All of it was in the built program, on a pseudo-terminal. Looks were judged from
 2. **A post can go unmarked while the arrows lead her back around it.** In the fifth paddock, ↑→→→↓↓←←↑↑→→↓↓←← and H twice leave the post at (5, 3) with no glow, though the rope is coiled on it. This is an open question in NOTES.md.
 3. **Backspace can take away a dot that she has earned.** ↑→→↓→→ and Backspace empty the first dot. In the tenth paddock that's so even after the trophy has shrunk. Biting again refills it. This is the other open question.
 4. **At 40 by 10, the post to blame can be off the screen.** In the fourth paddock, ↑↑→→→→↓↓↓↓ and H show the first arrow, but only two pixels of the glow. The tenth paddock opens with no clover in view. Of a hint, only the first arrow is promised at that size.
+
+## 2027-01-07, at bd74a5e
+**No bug was found.** This looked where the review above didn't: at the rope as it's drawn, small screens, and the terminal itself.
+
+### What I tried
+All of it was in the built program, on a pseudo-terminal or in tmux. Looks were judged from images of the captured cells, and not in a real font.
+
+- Every way that the rope can lie in the ten paddocks, 1,873 in all, at 80 by 24 with no colors. I looked for different ropes that give the same picture, and found two pairs (gap 1).
+- 2,472 refusals at 40 by 10, 80 by 23 and 30 by 50: all those of nine paddocks, and 150 of the fifth's at each size. Red was always in view. With no colors the picture always changed, and the bar had crosses just when the rope was too short.
+- The whole game, by pressing only H and the lit arrow's key, at 40 by 10, 80 by 23 and 120 by 30. Each paddock took its fewest steps, and all ten dots filled.
+- Q, Ctrl-C, SIGTERM, SIGHUP, SIGINT and SIGQUIT, which all put the terminal back. Also closing the terminal, starting with none, and Ctrl-Z during the hearts, with a resize before `fg`.
+- TERM unset, `dumb`, `vt100`, `linux` and `screen`, and LANG=C. Esc, function keys and keypad keys, whose codes end in letters that the game uses, were never taken for those letters.
+- A key held for ten seconds at 320 by 90, a terminal that stops reading for six seconds, resizing all through the hearts, and a minute of tugging. There was no lag, the hearts kept their time, and memory didn't grow.
+- 48,000 random keys among resizes down to 1 by 1, with no crash.
+
+### Known gaps, for the owner to decide
+1. **One more coil can leave the picture as it was.** At 80 by 24 in the fifth paddock, go ↑→→→↓↓←←↓↓→→↑↑←←↓↓→, and then →↑↑←←↓↓→. That winds another turn on the post at (5, 5), and the bar goes from one square to empty, but the paddock is drawn just the same, in color too. The other pair is on the same post.
+2. **At 40 by 10, the small trophy is out of view when the game ends.** Following the hints finishes the tenth paddock at (0, 0), so after the three seconds only the dot shows that she has won. NOTES.md allows this.
+3. **An arrow key does nothing while Shift, Ctrl or Alt is held.** A child who leans on one of those gets no step and no red. No rule covers it.
