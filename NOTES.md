@@ -1,8 +1,7 @@
 # Notes
 
 ## Open questions about the spec
-- **Does taking back the last bite empty the dot?** The ticket doesn't name Backspace, and rule 5 says that it puts everything as it was. So the dot empties again, unless she had finished that paddock on an earlier visit. Once she leaves or restarts a finished paddock, its dot is filled for good.
-- **Is the half turn measured at the bite?** It is, and exactly half a turn isn't enough. So in 30 positions a post stays unmarked although the way unwinds a little over half a turn from it, since it winds some back on before the bite. One is ↑→→→↓↓←←↑↑→→↓↓←← in the fifth paddock.
+None.
 
 ## Rules that must always hold
 1. The rope catches on a post, and comes loose from it, just where a real one would, even when posts line up. It never passes through a post.
@@ -23,7 +22,7 @@
 ## Other rules
 - Every paddock is 13 squares by 7, whatever the terminal, so resizing never changes a puzzle. The squares grow to fill the screen, and a hedge fills what's left if they'd be stretched by more than a third.
 - The first paddock has no post, since it only teaches walking. Every paddock has two or three patches of clover.
-- The rope is measured from the middle of one post to the middle of the next. A full coil also uses one square of rope, all at once, on the step that completes it.
+- The rope is measured from the middle of one post to the middle of the next. A full coil also uses one square of rope, all at once, on the step that completes it, even if that refuses a step with more than a square on the bar.
 - The rope is tied to a ring that turns, so circling the stake on a straight rope winds nothing. If the rope comes back past the stake from another post, the stake catches it like any post.
 - The goat steps over her own rope. The stake is in her way like a post.
 - A step that uses the very last of the rope is allowed.
@@ -40,6 +39,7 @@
 ### Dots
 - There's a dot for each paddock, in order, and all are empty when the game opens.
 - A dot fills the moment she eats that paddock's last clover, with hints or without. It stays filled when the next paddock starts, and when she comes back, though the paddock itself starts afresh.
+- Taking back the last bite empties the dot, unless an earlier visit had filled it.
 - The marked dot is in brackets, and still shows whether it's filled. None of that needs colors.
 - At 40 columns all ten dots show, and so does the help's H. The whole key help fits 80 columns.
 
@@ -48,8 +48,8 @@
 - H shows the way's next three steps, or fewer if the next bite comes sooner. If the arrows stop short of that bite, H extends them to it. If they reach it, H hides them. In a finished paddock H does nothing. It answers within a tenth of a second.
 - Each step is an arrow on the square that it leads to, pointing like the key to press, and the first stands out. Where the way enters a square twice, the earlier arrow shows. No arrow covers the goat, and clover under one is still plainly clover.
 - An arrow is a character on a dark plate, and the first has a larger plate that's lit. It moves aside within its square for the red and the goat, and may then be half over the square's edge. Where a red rope fills the square, it may take one character of the rope's red edge.
-- From 160 by 48 up, an arrow is a drawing on its plate, at least a third as long as its square is in that direction. It's still a character on clover, and where a refusal's red leaves no room.
-- While arrows show, a post or the stake is marked just if the rope is bent around it now, and either comes off it on the way to that bite, or by that bite has unwound from it by more than half a turn. Coming off counts even if the rope catches there again, and just straightening against the post doesn't. The mark is a violet glow, which is shading with no colors. A rope that runs straight past a post isn't bent around it, unless it's coiled there.
+- From 160 by 48 up, an arrow is a drawing on its plate, at least a third as long as its square is in that direction. It's still a character on clover. One that shares its square with a refusal's red may be small, as a drawing or as a character.
+- While arrows show, a post or the stake is marked just if the rope is bent around it now, and either comes off it on the way to that bite, or by that bite has unwound from it by more than half a turn. That's measured at the bite, and exactly half isn't enough. Coming off counts even if the rope catches there again, and just straightening against the post doesn't. The mark is a violet glow, which is shading with no colors. A rope that runs straight past a post isn't bent around it, unless it's coiled there.
 - Taking the first arrow's step uses that arrow up, and no new ones come. Any other step clears the hint, as do R, N and P. A refused step leaves it as it is.
 - H leaves a refusal's red as it is, and the red is drawn in front.
 - Taking back a step brings back the hint as it was before that step, or none if there was none. Backspace never takes back an H.

@@ -20,7 +20,7 @@ If she's stuck, press H, which lights up when the rope is red. Arrows show the s
 
 The dots at the bottom are the ten paddocks. One fills when she finishes it, and the one that she's in has brackets, as in `●○[○]○○○○○○○`. Nothing is saved, so they start empty each time.
 
-It's best in color, in a terminal of at least 80 by 24. In a smaller one, the view follows the goat.
+It's best in color, in a terminal of at least 80 by 24. In a smaller one, the view follows the goat, so clover, a marked post and the small trophy may be out of view.
 
 ## What's proved
 These hold however she walks. The first five hold for any layout of posts too, and not just in the ten paddocks. All are about what the game works out. Reading the keys, the timers and drawing the screen are only tested.
