@@ -60,6 +60,31 @@ test "Backspace takes back a step on a terminal that sends it as Ctrl-H" {
   expect player.app.game.now.rope.goat == at(5, 2)
 }
 
+// These are as xterm sends them. The number is 1, plus 1 for Shift, 2 for Alt and 4 for Ctrl.
+test "arrows with Shift, Ctrl or Alt held finish a paddock, a step for each" {
+  var player = Player.new()
+  player.press("\x1b[1;2A")
+  expect player.app.game.now.rope.goat == at(5, 2)
+  expect player.dots_after("\x1b[1;5C\x1b[1;3C\x1b[1;6B\x1b[1;4C\x1b[1;8C") == "[●]○○○○○○○○○"
+  expect player.app.game.now.rope.goat == at(9, 3)
+  player.press(backspace)
+  expect player.app.game.now.rope.goat == at(8, 3)
+}
+
+test "an arrow with Shift or Ctrl held is refused like any other" {
+  var player = Player { ..Player.new(), palette: :true_color }
+  expect has_red(player.press("\x1b[1;2D").runs()[1..])
+  expect player.app.mood == :stopped(:in_the_way(:post), :left)
+  expect has_red(player.press("\x1b[1;5C".repeat(5)).runs()[1..])
+  expect player.app.game.now.rope.goat == at(9, 3) and player.app.is_straining()
+}
+
+test "an arrow with Alt held uses up a hint's first arrow" {
+  var player = Player.new()
+  expect arrows_on(player.press("nnnh\x1b[1;3A")) == "[↑41] →51"
+  expect player.app.game.now.rope.goat == at(4, 2)
+}
+
 type KeyPress = up | down | left | right | back | hint | restart | next | previous | other
 
 // The ways in which terminals send each key. They differ by make and by mode, and with Caps Lock.
