@@ -87,18 +87,41 @@ test "an arrow with Alt held uses up a hint's first arrow" {
 
 type KeyPress = up | down | left | right | back | hint | restart | next | previous | other
 
+// The ways in which terminals send the arrow that has this letter, whatever is held with it.
+fn arrow_spellings(letter: Str) -> List<Text> {
+  // rxvt has small letters for Shift and Ctrl.
+  var all = [letter, letter.lower_ascii()].flat_map(last => ["\x1b[{last}", "\x1bO{last}"])
+
+  // The rest send a number, which older ones put first. Some count Alt as Meta, which adds 8.
+  for held in 2..=16 {
+    all.append(["[1;", "O1;", "[", "O"].map(start => "\x1b{start}{held}{letter}"))
+  }
+
+  // Any of them may send Alt as an Esc before the key.
+  all + all.map(keys => "\x1b{keys}")
+}
+
 // The ways in which terminals send each key. They differ by make and by mode, and with Caps Lock.
 table spellings(press: KeyPress) -> List<Text> {
-  :up       => ["\x1b[A", "\x1bOA"]
-  :down     => ["\x1b[B", "\x1bOB"]
-  :right    => ["\x1b[C", "\x1bOC"]
-  :left     => ["\x1b[D", "\x1bOD"]
+  :up       => arrow_spellings("A")
+  :down     => arrow_spellings("B")
+  :right    => arrow_spellings("C")
+  :left     => arrow_spellings("D")
   :back     => ["\x7f", "\x08"]
   :hint     => ["h", "H"]
   :restart  => ["r", "R"]
   :next     => ["n", "N"]
   :previous => ["p", "P"]
-  :other    => ["x \r"]
+  :other    => ["x \r", "\x1bh\x1bn\x12\x1b\x7f", "\x1b[1;2H\x1b[3;5~\x1bO2P\x1b[2E\x1b[?2A"]
+}
+
+test "whatever is held, and however it's sent, an arrow does just what the plain one does" {
+  (press, direction) =
+    each((KeyPress.up, Direction.up), (:down, :down), (:left, :left), (:right, :right))
+  keys = each(spellings(press))
+  var held = Player.new(), plain = Player.new()
+  expect held.press("h" + keys).text() == plain.press("h" + arrow_key(direction)).text()
+  expect held.app == plain.app
 }
 
 test "each key does just what it's for, however it's sent, and the bar follows" (
