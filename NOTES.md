@@ -18,6 +18,7 @@ None.
 12. A dot is filled only for a paddock that I've finished.
 13. Skipping between paddocks or restarting one never fills or empties a dot.
 14. Exactly one dot is marked, and it's the paddock that I'm in.
+15. Holding Shift, Ctrl or Alt never changes what an arrow key does.
 
 ## Other rules
 - Every paddock is 13 squares by 7, whatever the terminal, so resizing never changes a puzzle. The squares grow to fill the screen, and a hedge fills what's left if they'd be stretched by more than a third.
@@ -33,6 +34,7 @@ None.
 - Clover that she has eaten stays eaten when she walks back, but returns if the step is taken back.
 - Backspace goes back as far as the start of the paddock. R, N and P can't be taken back.
 - A finished paddock shows hearts for three seconds, and then the next one starts. Taking back the last bite in that time keeps her there. The last paddock stays, and N goes from it to the first. It shows a large trophy with its hearts. After the three seconds the hearts go, and the trophy shrinks to a square on the right that she and her rope can't reach, which may be out of view on a small screen. She can walk on in a finished paddock, and whatever refuses a step there is drawn in front of the hearts and the trophy.
+- An arrow walks with Meta or Super held too, since some terminals report Alt as that.
 - With 256 colors or 16, the grass is one plain green.
 - Nothing is saved, so the game always opens at the first paddock.
 

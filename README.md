@@ -7,7 +7,7 @@ A puzzle for children, in the terminal. Walk the goat to all of her clover. Her 
 
 | Key | What it does |
 |-|-|
-| Arrows | Walk one square |
+| Arrows | Walk one square, even with Shift, Ctrl or Alt held |
 | H | Show the next three steps, then all of them to the next bite, then none |
 | Backspace, Ctrl-H | Take back a step |
 | R | Start this paddock again |
@@ -51,7 +51,7 @@ The proofs don't rule out a crash or a hang, except that moving the rope never l
 - All through the solution of each paddock, at three sizes of screen, the goat, the posts, the ponds and the uneaten clover are drawn in their own squares and no others. The rope's line passes on the right side of each post, however the rope lies.
 - In each paddock, finished or not, and however the rope lies, every refused step puts red on the rope or around what's in the way, and nowhere else in the paddock. What's marked can be seen. Once the last paddock's trophy has shrunk, it hides nothing.
 - In true color, 256 colors and 16, that red is red, nothing else looks like it, and what's in the paddock stands out from the grass. A hint's colors aren't those of the rope or the clover's leaves. This goes by xterm's colors, which a terminal's theme may change.
-- What each key does, the way the goat is drawn facing, the bar on the screen, when the help's H is lit, and the move to the next paddock.
+- What each key does, however a terminal sends it and whatever is held with an arrow. Also the way the goat is drawn facing, the bar on the screen, when the help's H is lit, and the move to the next paddock.
 
 ## What's checked as it runs
 That each paddock's picture is well formed, with the goat beside her stake, is checked when the program is built. That she may stand where she starts is checked when the paddock opens. That there's a way to finish, and that none of a hint's later steps is refused, is checked whenever one is worked out.

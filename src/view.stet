@@ -1,8 +1,9 @@
 // What the screen shows, and what each key does.
 import colors { ColorSupport }
 import extra/term_ui as ui
-import extra/tui { Run, Style }
+import extra/tui { Event, Run, Style }
 import ./app { App }
+import ./grid { Direction }
 import ./layouts { paddocks }
 import ./picture { sign_style }
 import ./scene { paint_scene }
@@ -57,16 +58,43 @@ fn progress(app: App) -> Text {
 }
 
 fn handle_keys(edit app: App) {
-  if ui.is_pressed(:up) { app.walk(:up) }
-  if ui.is_pressed(:down) { app.walk(:down) }
-  if ui.is_pressed(:left) { app.walk(:left) }
-  if ui.is_pressed(:right) { app.walk(:right) }
+  ui.on_event(event => {
+    app.walk(arrow_in(event) else return false)
+    true
+  })
+
   if is_backspace_pressed() { app.undo() }
   if is_letter_pressed('h', 'H') { app.ask_for_hint() }
   if is_letter_pressed('r', 'R') { app.move_on(0) }
   if is_letter_pressed('n', 'N') { app.move_on(1) }
   if is_letter_pressed('p', 'P') { app.move_on(-1) }
   if is_letter_pressed('q', 'Q') { ui.quit() }
+}
+
+// Small children lean on keys, so it doesn't matter what's held with an arrow.
+fn arrow_in(event: Event) -> Direction? {
+  match event {
+    :key(:up, _) => :up
+    :key(:down, _) => :down
+    :key(:left, _) => :left
+    :key(:right, _) => :right
+    :unknown(bytes) => old_style_arrow(bytes)
+    else => none
+  }
+}
+
+// Older terminals send what's held as the only number, as in Esc O 2 A, which extra/tui can't read.
+fn old_style_arrow(bytes: [u8]) -> Direction? {
+  sequence = bytes.trim_chars("\x1b")
+  ['O' | '[', .., letter] = sequence else return none
+  _ = try sequence[1..sequence.size - 1].parse_digits(10)
+  match letter {
+    'A' => :up
+    'B' => :down
+    'C' => :right
+    'D' => :left
+    else => none
+  }
 }
 
 // Some terminals send Ctrl-H for that key.
