@@ -1,13 +1,10 @@
 // Paints a hint's arrows, each on a plate, like a key. In a large square an arrow is drawn in
 // pixels. In a small one it's a character, since so few pixels look like clover with no colors.
-import ./field { Field }
+import ./field { Field, large_square_size }
 import ./game { Position }
 import ./grid { Direction, Square }
 import ./hint { Arrow, Hint }
 import ./picture { Picture, Sign }
-
-// In pixels. Squares are at least this large from 160 by 48 up.
-const large_square_size = 12
 
 // An arrow that's drawn around the pixel at (x, y), and goes `radius` pixels each way from it.
 data Drawing { x: Int, y: Int, radius: Int }
@@ -45,8 +42,8 @@ pub fn paint_arrows(
 // Returns the largest drawing that the goat and the red leave room for, from about half of the
 // square down to a third, as near its middle as can be. Returns none if the square is too small.
 fn best_drawing(field: Field, square: Square, is_lit: Bool, front: Picture) -> Drawing? {
+  if not field.has_large_squares() { return none }
   size = field.square_size()
-  if size < large_square_size { return none }
   (left, top, width, height) = field.bounds_of(square)
 
   // It needs a rim of plate inside the square, and a lit plate needs a dark edge beyond that.

@@ -5,6 +5,9 @@ import ./picture { Point, nearest }
 // The goat can't be drawn in fewer pixels. This fits a terminal of 80 by 24.
 const min_square_size = 6
 
+// Squares have at least this many pixels from 160 by 48 up.
+pub const large_square_size = 12
+
 // The part of the picture that's inside the fence, in pixels.
 pub data Field { left: Int, top: Int, width: Int, height: Int, fence_thickness: Int }
 
@@ -33,6 +36,11 @@ fn place(size: Int, room: Int, margin: Int, focus: Int) -> Int {
 
 // The shorter side of a square, in pixels.
 pub fn Field.square_size(self) -> Int { min(@width / columns, @height / rows) }
+
+pub fn Field.has_large_squares(self) -> Bool { @square_size() >= large_square_size }
+
+// How thick a line is, in pixels.
+pub fn Field.stroke(self) -> Int { max(@square_size() / 8, 1) }
 
 // Returns the place in the picture of a point that's measured in squares.
 pub fn Field.locate(self, point: Point) -> Point {

@@ -37,6 +37,13 @@ pub fn Paint.color(self, palette: ColorSupport) -> Color {
 // A place in a picture. The pixel at (0, 0) has its middle at (0.5, 0.5).
 pub data Point { x: F64, y: F64 }
 
+pub fn Point.distance_to(self, other: Point) -> F64 { (other.x - @x).hypot(other.y - @y) }
+
+// Returns the point that's this share of the way to another.
+pub fn Point.toward(self, other: Point, share: F64) -> Point {
+  Point { x: @x + share * (other.x - @x), y: @y + share * (other.y - @y) }
+}
+
 // A character that takes the place of a cell's two pixels. It's dark on the hint's paint if it's
 // lit, and otherwise the other way around.
 pub data Sign { column: Int, row: Int, text: Text, is_lit: Bool }
@@ -99,12 +106,13 @@ pub fn Picture.disc(edit self, middle: Point, radius: F64, paint: Paint) {
 }
 
 pub fn Picture.line(edit self, from: Point, to: Point, thickness: Int, paint: Paint) {
-  (dx, dy) = (to.x - from.x, to.y - from.y)
-  steps = max(nearest(max(dx.abs(), dy.abs()).ceil()), 1)
-  for step in 0..=steps {
-    share = F64(step) / F64(steps)
-    @dot(Point { x: from.x + share * dx, y: from.y + share * dy }, thickness, paint)
-  }
+  for point in points_between(from, to) { @dot(point, thickness, paint) }
+}
+
+// Returns a point for each pixel of a line, from one end to the other.
+pub fn points_between(from: Point, to: Point) -> List<Point> {
+  steps = max(nearest(max((to.x - from.x).abs(), (to.y - from.y).abs()).ceil()), 1)
+  List.filled_by(steps + 1, step => from.toward(to, F64(step) / F64(steps)))
 }
 
 // Returns the nearest edge between pixels.

@@ -6,11 +6,11 @@ import ./game { Game, Refusal }
 import ./grid { Direction, Square, columns, rows }
 import ./paddock { Paddock }
 import ./picture { Paint, Picture, Point }
+import ./posts { paint_post }
 import ./rope_line { coil_gap, trace_rope }
 import ./sprites
 
 // As a share of a square.
-const post_radius = 0.27
 const glow_radius = 1.0  // wide enough to show around a red rope, or a red box
 
 const heart_beats = 4
@@ -49,8 +49,8 @@ fn paint_paddock(edit picture: Picture, field: Field, app: App) {
     sprites.clover.paint(edit picture, field.middle_of(patch), field.square_size())
   }
 
-  paint_posts(edit picture, field, app.game.paddock)
-  paint_rope(edit picture, field, app.game, stroke(field), :rope)
+  paint_posts(edit picture, field, app.game)
+  paint_rope(edit picture, field, app.game, field.stroke(), :rope)
 }
 
 // Returns a picture of just what's in front of the arrows, on plain grass. It has the goat in both
@@ -119,19 +119,9 @@ fn paint_glows(edit picture: Picture, field: Field, game: Game, posts: [Square])
   }
 }
 
-fn paint_posts(edit picture: Picture, field: Field, paddock: Paddock) {
-  for post in paddock.posts { paint_post(edit picture, field, paddock, post) }
+fn paint_posts(edit picture: Picture, field: Field, game: Game) {
+  for post in game.paddock.posts { paint_post(edit picture, field, game.now.rope, post) }
 }
-
-fn paint_post(edit picture: Picture, field: Field, paddock: Paddock, post: Square) {
-  is_stake = post == paddock.first_rope.stake
-  radius = post_radius * F64(field.square_size())
-  picture.disc(field.middle_of(post), radius, if is_stake { :iron } else { :bark })
-  picture.disc(field.middle_of(post), radius * 0.6, if is_stake { :black } else { :wood })
-}
-
-// How thick a line is, in pixels.
-fn stroke(field: Field) -> Int { max(field.square_size() / 8, 1) }
 
 fn paint_rope(edit picture: Picture, field: Field, game: Game, thickness: Int, paint: Paint) {
   line = trace_rope(game.now.rope, game.paddock.posts).map(point => field.locate(point))
@@ -140,20 +130,20 @@ fn paint_rope(edit picture: Picture, field: Field, game: Game, thickness: Int, p
 
 // Turns the rope white, with red edges. The red goes under the posts, which are likely to blame.
 fn mark_rope(edit picture: Picture, field: Field, game: Game) {
-  paint_rope(edit picture, field, game, stroke(field) + 2, :alarm)
-  paint_posts(edit picture, field, game.paddock)
-  paint_rope(edit picture, field, game, stroke(field), :white)
+  paint_rope(edit picture, field, game, field.stroke() + 2, :alarm)
+  paint_posts(edit picture, field, game)
+  paint_rope(edit picture, field, game, field.stroke(), :white)
 }
 
 // Puts a box around the square that the goat bumped into, or around that piece of the fence.
 fn mark_obstacle(edit picture: Picture, field: Field, game: Game, direction: Direction) {
-  thickness = stroke(field)
+  thickness = field.stroke()
   (left, top, width, height) = match game.now.rope.goat.neighbor(direction) {
     some(square) => {
       if game.is_finished() {
         paint_square(edit picture, field, game.paddock, square)
-        if game.paddock.posts.has(square) { paint_post(edit picture, field, game.paddock, square) }
-        paint_rope(edit picture, field, game, stroke(field), :rope)
+        if game.paddock.posts.has(square) { paint_post(edit picture, field, game.now.rope, square) }
+        paint_rope(edit picture, field, game, field.stroke(), :rope)
       }
 
       field.bounds_of(square)
@@ -218,7 +208,7 @@ fn paint_goat(edit picture: Picture, field: Field, app: App, beat: Size) {
 
   // She tugs at a rope that's too short, and steps back from what she has bumped into.
   if app.mood is :stopped(refusal, direction) {
-    lean = stroke(field) * lean_toward(refusal, is_moving: beat % 2 == 0)
+    lean = field.stroke() * lean_toward(refusal, is_moving: beat % 2 == 0)
     middle = Point {
       x: middle.x + F64(lean * direction.dx),
       y: middle.y + F64(lean * direction.dy),
@@ -240,6 +230,6 @@ fn paint_heart(edit picture: Picture, field: Field, app: App) {
   if app.beat >= heart_beats { return }
   (middle, size) = (field.middle_of(app.game.now.rope.goat), field.square_size())
   away = if app.game.now.rope.goat.y < 2 { 1 } else { -1 }
-  drift = away * (size + app.beat * stroke(field))
+  drift = away * (size + app.beat * field.stroke())
   sprites.heart.paint(edit picture, Point { ..middle, y: middle.y + F64(drift) }, size)
 }
