@@ -1,5 +1,6 @@
 // Shorthand for tests that play a paddock.
 import ./app { App }
+import ./grid { Direction }
 import ./walks { steps }
 
 // Plays keys such as "RRHB": a letter for each step, H for a hint, and B for Backspace.
@@ -18,4 +19,46 @@ pub fn played(paddock_number: Int, keys: Str) -> App {
   var app = App.new(paddock_number - 1)
   play(edit app, keys)
   app
+}
+
+// Returns the game with arrows all the way to the next bite.
+pub fn with_all_arrows(take app: App) -> App {
+  app.ask_for_hint()
+  if app.hint?.reaches_bite() == false { app.ask_for_hint() }
+  app
+}
+
+// Returns the game with the rope in each way that it can lie.
+pub fn every_lie(start: App) -> List<App> {
+  var seen = Set.of([start.game.now.rope]), apps: List<App> = [start], next = 0
+  while next < apps.size {
+    for direction in Direction.all {
+      var app = copy apps[next]
+      app.walk(direction)
+      if seen.add(app.game.now.rope) { apps.push(app) }
+    }
+
+    next += 1
+  }
+
+  apps
+}
+
+// Returns the game as it is, and after each step that's refused there, in both of her poses. Each
+// comes with a hint too.
+pub fn every_look(start: App) -> List<App> {
+  var apps = List<App>()
+  for app in [start, with_all_arrows(start)] {
+    apps.push(app)
+    for direction in Direction.all {
+      var refused = copy app
+      refused.walk(direction)
+      if refused.mood is not :stopped(_, _) { continue }
+      apps.push(refused)
+      refused.animate()
+      apps.push(refused)
+    }
+  }
+
+  apps
 }

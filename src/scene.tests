@@ -1,9 +1,11 @@
+import random
 import ./app { PaddockIndex }
 import ./atlas { Atlas }
 import ./hint { Hint }
 import ./layouts { paddocks }
 import ./picture { Sign, nearest }
-import ./plays { played }
+import ./plays { every_lie, every_look, played, with_all_arrows }
+import ./screen { Look, Screen }
 import ./solver { shortest_walk }
 import ./walks { at, steps }
 
@@ -351,13 +353,6 @@ test "the trophy doesn't hide a rope that's too short, even on a small screen" {
   expect not Scene.new(app, (20, 8)).red_pixels().is_empty()
 }
 
-// Returns the game with arrows all the way to the next bite.
-fn with_all_arrows(take app: App) -> App {
-  app.ask_for_hint()
-  if app.hint?.reaches_bite() == false { app.ask_for_hint() }
-  app
-}
-
 fn Scene.is_on(self, sign: Sign, square: Square) -> Bool {
   (left, top, width, height) = @field.bounds_of(square)
   left <= sign.column < left + width and top - 1 <= 2 * sign.row < top + height
@@ -664,4 +659,95 @@ test "just the posts to blame are marked, and only while arrows show" {
 test "the glow stays off the post beside the one that's to blame" {
   app = played(4, "UURRRRDDDDH")
   expect shows(app, at(6, 2), :blame) and not shows(app, at(6, 3), :blame)
+}
+
+fn goat_alone(app: App, screen: Screen) -> Picture {
+  var goat = Picture.new(screen.width, screen.looks.size / screen.width / 2, :grass)
+  paint_goat(edit goat, screen.field, app, app.beat)
+  goat
+}
+
+// Expects all of the goat to show, and neither the rope nor a post to touch her.
+fn expect_goat_apart(app: App, screen: Screen, goat: Picture) {
+  scene = paint_scene(app, goat.width, goat.height / 2)
+  field = screen.field
+  var hidden = 0
+  for (x, y) in screen.pixels_near(app.game.now.rope.goat, 1.2) {
+    paint = goat.get(x, y) else continue
+    if paint.is_ink and screen.at(x, y) != :ink { hidden += 1 }
+    is_inside = 0 <= x - field.left < field.width and 0 <= y - field.top < field.height
+    if paint != :grass or screen.at(x, y) != :ink or not is_inside { continue }
+
+    // She may touch clover, a heart, a ripple, an arrow's plate, or the box around what she met.
+    if scene.at(x, y) is :leaf | :pink | :ripple | :hint { continue }
+    if scene.at(x, y) is :white | :alarm and not app.is_straining() { continue }
+    expect [-1, 0, 1].all(dy => [-1, 0, 1].all(dx => goat.get(x + dx, y + dy)?.is_ink != true))
+  }
+
+  // Between the fence and the ninth paddock's post at (1, 3), the tip of her tail has no room.
+  expect hidden <= if app.mood == :stopped(:in_the_way(:fence), :left) { 1 } else { 0 }
+}
+
+// Expects a post to be a shape of its own, with rope on each side of it that the rope passes.
+fn expect_post_apart(app: App, screen: Screen, post: Square, goat: [Point]) {
+  expect screen.shows_post(post)
+  (field, rope) = (screen.field, app.game.now.rope)
+  (own, middle, size) = (screen.post_pixels(post), field.middle_of(post), F64(field.square_size()))
+  line = trace_rope(rope, app.game.paddock.posts).map(point => field.locate(point))
+  for point in line[1..] {
+    distance = middle.distance_to(point)
+    if distance >= 0.5 * size { continue }
+
+    // The goat may stand in front of the rope on that side.
+    side = middle.toward(point, 0.5 * size / distance)
+    if goat.all(pixel => pixel.distance_to(side) > 1.0 + size / 4.0) {
+      expect screen.has_ink_toward(post, own, point)
+    }
+  }
+}
+
+fn Screen.count(self, look: Look) -> Int { @looks.count(other => other == look) }
+
+fn expect_all_apart(start: App, size: (Size, Size)) {
+  plain = Screen.new(start, size)
+
+  // Where squares are uneven, a red box takes another row of the mark.
+  least_shaded_cells = if size == (80, 24) { 8 } else { 6 }
+  for app in every_look(start) {
+    screen = Screen.new(app, size)
+    goat = goat_alone(app, screen)
+    expect_goat_apart(app, screen, goat)
+    goat_pixels = screen.pixels_near(app.game.now.rope.goat, 1.0)
+      .filter(((x, y)) => goat.get(x, y)?.is_ink == true)
+      .map(((x, y)) => Point { x: F64(x) + 0.5, y: F64(y) + 0.5 })
+    for post in app.game.paddock.posts {
+      expect_post_apart(app, screen, post, goat_pixels)
+      shaded = screen.pixels_near(post, 1.2).count(((x, y)) => screen.at(x, y) == :shade)
+      if app.hint?.leg.posts_to_blame.has(post) == true { expect shaded >= 2 * least_shaded_cells }
+    }
+
+    if app.hint is none { expect screen.count(:shade) == 0 }
+
+    // A rope that's too short is thicker, over a good part of its length. Hearts would spoil the
+    // count.
+    if app.is_straining() and app.hint is none and not start.is_animated() {
+      expect screen.count(:ink) - plain.count(:ink) >= 2 * screen.field.square_size()
+    }
+  }
+}
+
+test "with no colors, however the rope lies, each post, the stake and the goat stand apart" {
+  set_time_limit(120s)
+  apps = every_lie(App.new(each(0..paddocks.size)))
+
+  // The fifth paddock has over a thousand, so each run takes a share.
+  for i in each(0..4)..apps.size by 4 { expect_all_apart(apps[i], (80, 24)) }
+}
+
+test "with no colors, they stand apart at any size from 80 by 24 up" (seed: u64) {
+  set_time_limit(120s)
+  var rng = random.new(seed)
+  apps = every_lie(App.new(if rng.below(2) == 0 { 4 } else { rng.below(paddocks.size) }))
+  across = 80 + rng.below(180)
+  expect_all_apart(apps[rng.below(apps.size)], (across, 24 + rng.below(across / 3 - 20)))
 }
