@@ -19,6 +19,7 @@ None.
 13. Skipping between paddocks or restarting one never fills or empties a dot.
 14. Exactly one dot is marked, and it's the paddock that I'm in.
 15. Holding Shift, Ctrl or Alt never changes what an arrow key does.
+16. From 80 by 24 up, however the rope lies, I can make out every post and the stake, even with no colors.
 
 ## Other rules
 - Every paddock is 13 squares by 7, whatever the terminal, so resizing never changes a puzzle. The squares grow to fill the screen, and a hedge fills what's left if they'd be stretched by more than a third.
@@ -29,6 +30,7 @@ None.
 - A step that uses the very last of the rope is allowed.
 - If something is in the way and the rope is too short as well, it's the thing in the way that's shown.
 - When the fence is in the way, only the piece in front of her is marked. It has a dark gap at each end, and she stands back from it, so that it shows with no colors.
+- She doesn't rock back from what's in her way if a post is right behind her. At the bottom fence she then doesn't stand back either.
 - The reason for a refusal stays on the screen until the next step or Backspace. A refused step isn't one that Backspace takes back.
 - Taking back a step turns her to face the way that she did. She stands calmly then, even if she was chewing or had just been stopped.
 - Clover that she has eaten stays eaten when she walks back, but returns if the step is taken back.
@@ -37,6 +39,11 @@ None.
 - An arrow walks with Meta or Super held too, since some terminals report Alt as that.
 - With 256 colors or 16, the grass is one plain green.
 - Nothing is saved, so the game always opens at the first paddock.
+
+### Posts
+- The rope is drawn clear of every post, on the side that it passes, and no thicker where it's coiled. Only the goat and a red box hide it there, and for a moment a heart or the trophy.
+- With no colors, a post is a thin outline and the stake a double one. From 160 by 48 up they're a disc and a ring, with a gap around them. They're in front of the hearts and the trophy then.
+- With no colors, the rope stops just short of the stake and of the goat, so at 80 by 24 none of it may show while she's beside the stake. A rope that's too short is a thick band.
 
 ### Dots
 - There's a dot for each paddock, in order, and all are empty when the game opens.

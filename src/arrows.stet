@@ -39,7 +39,7 @@ pub fn paint_arrows(
   }
 }
 
-// Returns the largest drawing that the goat and the red leave room for, from about half of the
+// Returns the largest drawing that what's in front leaves room for, from about half of the
 // square down to a third, as near its middle as can be. Returns none if the square is too small.
 fn best_drawing(field: Field, square: Square, is_lit: Bool, front: Picture) -> Drawing? {
   if not field.has_large_squares() { return none }

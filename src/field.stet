@@ -50,10 +50,14 @@ pub fn Field.locate(self, point: Point) -> Point {
   }
 }
 
-// This is rounded to a corner between pixels, so that every post comes out the same shape.
+// This is rounded to a corner between pixels, so that every post comes out the same shape. In a
+// small square it's a corner between cells, since characters are drawn around it too.
 pub fn Field.middle_of(self, square: Square) -> Point {
   exact = @locate(Point { x: F64(square.x), y: F64(square.y) })
-  Point { x: F64(nearest(exact.x)), y: F64(nearest(exact.y)) }
+
+  // A tie goes upward, since a square's edges are rounded that way.
+  y = if @has_large_squares() { nearest(exact.y) } else { 2 * nearest(exact.y / 2.0 - 0.1) }
+  Point { x: F64(nearest(exact.x)), y: F64(y) }
 }
 
 // Returns a square's left, top, width and height.

@@ -34,6 +34,8 @@ pub fn Paint.color(self, palette: ColorSupport) -> Color {
   }
 }
 
+pub fn has_colors(palette: ColorSupport) -> Bool { palette is not :no_color | :plain }
+
 // A place in a picture. The pixel at (0, 0) has its middle at (0.5, 0.5).
 pub data Point { x: F64, y: F64 }
 
@@ -48,10 +50,14 @@ pub fn Point.toward(self, other: Point, share: F64) -> Point {
 // lit, and otherwise the other way around.
 pub data Sign { column: Int, row: Int, text: Text, is_lit: Bool }
 
+// Characters that take the place of a post's cells, from this one rightward. They're on bark.
+pub data Symbol { column: Int, row: Int, text: Text, paint: Paint }
+
 pub type Picture {
   pub readonly width: Size,
   pub readonly height: Size,
   pixels: List<Paint>,
+  pub symbols: List<Symbol> = [],
   pub signs: List<Sign> = [],
 }
 
@@ -123,7 +129,7 @@ pub fn Picture.show(self, edit frame: Frame, palette: ColorSupport) {
     for x in 0..@width {
       (upper, lower) = (@at(x, 2 * row), @at(x, 2 * row + 1))
       (color, background) = (upper.color(palette), lower.color(palette))
-      if palette is :no_color | :plain {
+      if not has_colors(palette) {
         is_shaded = upper == :blame or lower == :blame
         frame.put(x, row, ink_glyph(upper.is_ink, lower.is_ink, is_shaded), Style {})
       } else if color == background {
@@ -132,6 +138,11 @@ pub fn Picture.show(self, edit frame: Frame, palette: ColorSupport) {
         frame.put(x, row, "▀", Style { color, background })
       }
     }
+  }
+
+  for symbol in @symbols {
+    style = Style { color: symbol.paint.color(palette), background: Paint.bark.color(palette) }
+    frame.put(symbol.column, symbol.row, symbol.text, style)
   }
 
   for sign in @signs {

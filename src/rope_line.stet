@@ -1,15 +1,14 @@
 // Where to draw the rope. The rules treat posts as thin, but they're drawn thick, so the line has
 // to skirt them for a child to see which side it's on.
 import math { pi, tau }
+import ./field { Field }
 import ./grid { Offset, Square }
-import ./picture { Point }
+import ./picture { Point, points_between }
+import ./posts { room_for_post }
 import ./rope { Contact, Rope }
 
 // How far from the middle of a post the rope is drawn, in squares.
 const clearance = 0.36
-
-// Each coil is drawn this much wider than the one before.
-pub const coil_gap = 0.07
 
 // Returns the corners of a line from the stake to the goat, measured in squares.
 pub fn trace_rope(rope: Rope, posts: [Square]) -> List<Point> {
@@ -29,6 +28,44 @@ pub fn trace_rope(rope: Rope, posts: [Square]) -> List<Point> {
   line
 }
 
+// Returns that line in a picture. There it's moved out of each post's circle, but for where it's
+// tied to the stake.
+pub fn place_rope(field: Field, rope: Rope, posts: [Square]) -> List<Point> {
+  circles = posts.map(post => circle_around(field, post))
+  corners = trace_rope(rope, posts).map(point => field.locate(point))
+  var line: List<Point> = [field.middle_of(rope.stake)], has_left_stake = false
+  for i in 1..corners.size {
+    points = points_between(corners[i - 1], corners[i])
+    for at, point in points {
+      match circles.first_where(circle => circle.has(point)) {
+        some(circle) => if has_left_stake { line.push(circle.edge_toward(point)) }
+        none => {
+          has_left_stake = true
+          if at == points.size - 1 { line.push(point) }
+        }
+      }
+    }
+  }
+
+  line
+}
+
+// In pixels.
+pub data Circle { middle: Point, radius: F64 }
+
+// Returns the tightest circle that the rope can follow, and still leave a post its room.
+pub fn circle_around(field: Field, post: Square) -> Circle {
+  // The line is drawn with square dots, whose corners reach farthest.
+  radius = room_for_post(field) + F64(field.stroke()) * 0.5.sqrt()
+  Circle { middle: field.middle_of(post), radius }
+}
+
+fn Circle.has(self, point: Point) -> Bool { @middle.distance_to(point) < @radius }
+
+fn Circle.edge_toward(self, point: Point) -> Point {
+  @middle.toward(point, @radius / @middle.distance_to(point))
+}
+
 pub fn middle(square: Square) -> Point { Point { x: F64(square.x), y: F64(square.y) } }
 
 // Returns the arc that the rope follows around a post that it touches.
@@ -42,9 +79,8 @@ fn around(contact: Contact, arriving: Offset, leaving: Offset) -> List<Point> {
   List.filled_by(pieces + 1, piece => {
     share = F64(piece) / F64(pieces)
     angle = start + F64(way) * bend * share
-    radius = clearance + coil_gap * F64(contact.coils) * share
     center = middle(contact.post)
-    Point { x: center.x + radius * angle.cos(), y: center.y + radius * angle.sin() }
+    Point { x: center.x + clearance * angle.cos(), y: center.y + clearance * angle.sin() }
   })
 }
 

@@ -26,3 +26,21 @@ test "in every paddock, the rope is drawn on the right side of each post, and cl
     expect route.is_followed_by(rope)
   }
 }
+
+test "in a picture of any size, the rope is still on the right side of each post" {
+  paddock = paddocks[each(0..paddocks.size)]
+  (width, height) = each((80, 44), (87, 48), (100, 56), (151, 72), (160, 92), (200, 106))
+  for rope in every_rope(paddock) {
+    field = Field.fit(width, height, rope.goat)
+    (origin, far) = (field.locate(Point { x: 0.0, y: 0.0 }), field.locate(Point { x: 1.0, y: 1.0 }))
+    var route = Route.new(rope.stake, paddock.posts)
+    for point in place_rope(field, rope, paddock.posts)[1..] {
+      (x, y) =
+        ((point.x - origin.x) / (far.x - origin.x), (point.y - origin.y) / (far.y - origin.y))
+      route.line_to(Point { x, y })
+    }
+
+    route.walk_to(rope.goat)
+    expect route.is_followed_by(rope)
+  }
+}

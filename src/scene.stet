@@ -6,12 +6,12 @@ import ./game { Game, Refusal }
 import ./grid { Direction, Square, columns, rows }
 import ./paddock { Paddock }
 import ./picture { Paint, Picture, Point }
-import ./posts { paint_post }
-import ./rope_line { coil_gap, trace_rope }
+import ./posts { paint_post, set_post_apart }
+import ./rope_line { circle_around, place_rope }
 import ./sprites
 
 // As a share of a square.
-const glow_radius = 1.0  // wide enough to show around a red rope, or a red box
+const glow_radius = 1.1  // wide enough to show around a red rope, or a red box
 
 const heart_beats = 4
 
@@ -19,7 +19,12 @@ const heart_beats = 4
 const trophy_square = Square { x: 11, y: 4 }
 
 // Returns a picture that covers this many of the terminal's cells.
-pub fn paint_scene(app: App, cells_across: Size, cells_down: Size) -> Picture {
+pub fn paint_scene(
+  app: App,
+  cells_across: Size,
+  cells_down: Size,
+  has_colors: Bool = true,
+) -> Picture {
   var picture = Picture.new(cells_across, cells_down, :hedge)
   field = Field.fit(picture.width, picture.height, app.game.now.rope.goat)
   paint_paddock(edit picture, field, app)
@@ -29,8 +34,9 @@ pub fn paint_scene(app: App, cells_across: Size, cells_down: Size) -> Picture {
   }
 
   mark_refusal(edit picture, field, app)
-  paint_goat(edit picture, field, app, app.beat)
   if app.mood is :eating { paint_heart(edit picture, field, app) }
+  if not has_colors { set_apart(edit picture, field, app) }
+  paint_goat(edit picture, field, app, app.beat)
   if app.hint is some(hint) {
     paint_arrows(edit picture, field, hint, app.game.now, foreground(picture, field, app))
   }
@@ -57,6 +63,13 @@ fn paint_paddock(edit picture: Picture, field: Field, app: App) {
 // of her poses, so that the arrows stay still while she moves.
 fn foreground(scene: Picture, field: Field, app: App) -> Picture {
   var picture = Picture.new(scene.width, scene.height / 2, :grass)
+
+  // A plate mustn't hide which side of a post the rope passes.
+  for contact in app.game.now.rope.contacts {
+    circle = circle_around(field, contact.post)
+    picture.disc(circle.middle, circle.radius + F64(field.stroke()) / 2.0, :rope)
+  }
+
   mark_refusal(edit picture, field, app)
   for beat in 0..2 { paint_goat(edit picture, field, app, beat) }
   picture
@@ -110,8 +123,7 @@ fn paint_square(edit picture: Picture, field: Field, paddock: Paddock, square: S
 fn paint_glows(edit picture: Picture, field: Field, game: Game, posts: [Square]) {
   for contact in game.now.rope.contacts {
     if not posts.has(contact.post) { continue }
-    radius = (glow_radius + coil_gap * F64(contact.coils)) * F64(field.square_size())
-    picture.disc(field.middle_of(contact.post), radius, :blame)
+    picture.disc(field.middle_of(contact.post), glow_radius * F64(field.square_size()), :blame)
   }
 
   for square in game.paddock.posts + game.paddock.ponds + game.now.clover {
@@ -123,8 +135,34 @@ fn paint_posts(edit picture: Picture, field: Field, game: Game) {
   for post in game.paddock.posts { paint_post(edit picture, field, game.now.rope, post) }
 }
 
+// With no colors, whatever touches runs together. So the posts are set apart from all that's behind
+// them, and the rope and the posts stop a pixel short of where the goat will be.
+fn set_apart(edit picture: Picture, field: Field, app: App) {
+  rope = app.game.now.rope
+  for post in app.game.paddock.posts { set_post_apart(edit picture, field, rope, post) }
+
+  var goat = Picture.new(picture.width, picture.height / 2, :grass)
+  paint_goat(edit goat, field, app, app.beat)
+  for y in field.top..field.top + field.height {
+    for x in field.left..field.left + field.width {
+      is_cut = match picture.get(x, y) {
+        some(:rope | :bark | :wood | :iron) => true
+        some(:white | :alarm) => app.is_straining()
+        else => false
+      }
+
+      if is_cut and is_beside(goat, x, y) { picture.fill(x, y, 1, 1, :black) }
+    }
+  }
+}
+
+// Returns whether a picture has anything but grass at a pixel, or at one of the eight around it.
+fn is_beside(picture: Picture, x: Int, y: Int) -> Bool {
+  [-1, 0, 1].any(dy => [-1, 0, 1].any(dx => picture.get(x + dx, y + dy) is not none | some(:grass)))
+}
+
 fn paint_rope(edit picture: Picture, field: Field, game: Game, thickness: Int, paint: Paint) {
-  line = trace_rope(game.now.rope, game.paddock.posts).map(point => field.locate(point))
+  line = place_rope(field, game.now.rope, game.paddock.posts)
   for i in 1..line.size { picture.line(line[i - 1], line[i], thickness, paint) }
 }
 
@@ -203,12 +241,22 @@ table lean_toward(refusal: Refusal, is_moving: Bool) -> Int {
   _                   | false => 0
 }
 
+// She keeps still if she'd back into a post. Her feet are clear of the bottom fence as she stands.
+fn strokes_of_lean(game: Game, refusal: Refusal, direction: Direction, beat: Size) -> Int {
+  behind = game.now.rope.goat.neighbor(direction.opposite())
+  if refusal is :in_the_way(_) and game.paddock.posts.any(post => post == behind) {
+    return if direction == :down { 0 } else { lean_toward(refusal, is_moving: false) }
+  }
+
+  lean_toward(refusal, is_moving: beat % 2 == 0)
+}
+
 fn paint_goat(edit picture: Picture, field: Field, app: App, beat: Size) {
   var middle = field.middle_of(app.game.now.rope.goat)
 
   // She tugs at a rope that's too short, and steps back from what she has bumped into.
   if app.mood is :stopped(refusal, direction) {
-    lean = field.stroke() * lean_toward(refusal, is_moving: beat % 2 == 0)
+    lean = field.stroke() * strokes_of_lean(app.game, refusal, direction, beat)
     middle = Point {
       x: middle.x + F64(lean * direction.dx),
       y: middle.y + F64(lean * direction.dy),

@@ -5,6 +5,7 @@ import ./hint { Hint }
 import ./layouts { paddocks }
 import ./picture { Sign, nearest }
 import ./plays { every_lie, every_look, played, with_all_arrows }
+import ./rope_line { trace_rope }
 import ./screen { Look, Screen }
 import ./solver { shortest_walk }
 import ./walks { at, steps }
@@ -173,7 +174,7 @@ fn expect_refusal_shown(app: App, refusal: Refusal, direction: Direction, cells:
       }
     }
     :rope_too_short => {
-      line = trace_rope(rope, app.game.paddock.posts).map(point => field.locate(point))
+      line = place_rope(field, rope, app.game.paddock.posts)
       scene.expect_whole_rope(line, rope.goat)
 
       // The red follows the rope, and reaches back to the stake.

@@ -15,8 +15,9 @@ pub data Screen { field: Field, width: Size, looks: List<Look> }
 // The bar and the key help are left out, so pixels are where a scene's picture has them.
 pub fn Screen.new(take app: App, size: (Size, Size)) -> Screen {
   var session = ui.Session.new(size)
-  frame =
-    session.render((edit provider) => with ui.View = edit provider { view.show(edit app, :no_color) })
+  frame = session.render((edit provider) => with ui.View = edit provider {
+    view.show(edit app, :no_color)
+  })
 
   var looks = List<Look>()
   for runs in frame.runs()[1..size.1 - 1] {

@@ -5,7 +5,7 @@ import extra/tui { Event, Run, Style }
 import ./app { App }
 import ./grid { Direction }
 import ./layouts { paddocks }
-import ./picture { sign_style }
+import ./picture { has_colors, sign_style }
 import ./scene { paint_scene }
 import ./slack_bar { draw_bar }
 
@@ -25,7 +25,10 @@ pub fn show(edit app: App, palette: ColorSupport) {
     draw_bar(edit frame, app.game.slack(), app.game.paddock.reach(), app.is_straining(), palette)
   })
 
-  ui.canvas((edit frame) => paint_scene(app, frame.columns, frame.rows).show(edit frame, palette))
+  ui.canvas((edit frame) => {
+    paint_scene(app, frame.columns, frame.rows, has_colors(palette)).show(edit frame, palette)
+  })
+
   ui.row(gap: 2, () => {
     // On a narrow screen, it's the help that's cut short.
     dots = progress(app)
