@@ -1,43 +1,53 @@
 // Reads the paddock back from what a terminal shows, as a child would see it.
+import colors { ColorSupport }
 import extra/term_ui as ui
+import extra/tui { Color, Style }
 import ./app { App }
+import ./eye { are_distinct }
 import ./field { Field }
 import ./grid { Square }
-import ./picture { Point, nearest }
+import ./picture { Paint, Point, nearest }
 import ./view
 
 // What half of a cell looks like. `ink` is a block with no colors, and `thin` is the lines of a
 // character, which can be told from a block even where the two are side by side.
-pub type Look = blank | ink | shade | thin | arrow
+pub type Look = blank | ink | shade | thin | arrow | bead(Color) | colored(Color)
 
-pub data Screen { field: Field, width: Size, looks: List<Look> }
+pub data Screen { field: Field, palette: ColorSupport, width: Size, looks: List<Look> }
 
 // The bar and the key help are left out, so pixels are where a scene's picture has them.
-pub fn Screen.new(take app: App, size: (Size, Size)) -> Screen {
+pub fn Screen.new(take app: App, size: (Size, Size), palette: ColorSupport = :no_color) -> Screen {
   var session = ui.Session.new(size)
-  frame = session.render((edit provider) => with ui.View = edit provider {
-    view.show(edit app, :no_color)
-  })
+  frame =
+    session.render((edit provider) => with ui.View = edit provider { view.show(edit app, palette) })
 
   var looks = List<Look>()
   for runs in frame.runs()[1..size.1 - 1] {
-    var cells = runs.flat_map(run => run.text.char_list().map(halves))
+    var cells = runs.flat_map(run => run.text.char_list().map(letter => halves(letter, run.style)))
     cells.grow_to(size.0, (:blank, :blank))
     looks.append(cells.map(cell => cell.0) + cells.map(cell => cell.1))
   }
 
   field = Field.fit(size.0, 2 * (size.1 - 2), app.game.now.rope.goat)
-  Screen { field, width: size.0, looks }
+  Screen { field, palette, width: size.0, looks }
 }
 
-fn halves(letter: Char) -> (Look, Look) {
+fn halves(letter: Char, style: Style) -> (Look, Look) {
+  (front, back): (Look, Look) = if style.background == :usual {
+    (:ink, :blank)
+  } else {
+    (:colored(style.color), :colored(style.background))
+  }
+
   match letter {
-    ' ' => (:blank, :blank)
-    '█' => (:ink, :ink)
-    '▀' => (:ink, :blank)
-    '▄' => (:blank, :ink)
+    ' ' => (back, back)
+    '█' => (front, front)
+    '▀' => (front, back)
+    '▄' => (back, front)
     '▒' => (:shade, :shade)
     '←'..='↓' => (:arrow, :arrow)
+    '●' if back == :blank or are_distinct(style.color, style.background) =>
+      (:bead(style.color), :bead(style.color))
     else => (:thin, :thin)
   }
 }
@@ -119,4 +129,23 @@ pub fn Screen.has_ink_toward(self, post: Square, own: Set<(Int, Int)>, point: Po
   }
 
   false
+}
+
+// Counts the beads on a post. Each is a character, or a square of the rope's color that's apart
+// from the rest.
+pub fn Screen.beads_on(self, post: Square) -> Int {
+  color = Paint.rope.color(@palette)
+  rope: Look = if @palette == :no_color { :ink } else { :colored(color) }
+  pixels = @pixels_near(post, 0.34)
+  var count = pixels.count(((x, y)) => @at(x, y) == :bead(color) and y % 2 == 0)
+  var seen = Set<(Int, Int)>()
+  for (x, y) in pixels {
+    if @at(x, y) != rope or seen.has((x, y)) { continue }
+    shape = @shape_at((x, y), post) else continue
+    seen.add_all(shape)
+    (width, height) = extent(shape.keys())
+    if width >= 2 and height == width and shape.size == width * height { count += 1 }
+  }
+
+  count
 }
