@@ -1,7 +1,9 @@
 import colors { ColorSupport }
+import random
 import ./app { App }
 import ./grid { one_square }
-import ./plays { play, played }
+import ./layouts { paddocks }
+import ./plays { every_lie, every_look, play, played }
 import ./screen { Screen }
 import ./walks { at }
 
@@ -63,4 +65,35 @@ test "each round of a post adds a coil on its last step, and a refusal and a hin
     play(edit app, key)
     expect app.is_straining() and coils_shown(app, size, palette) == expected
   }
+}
+
+fn expect_coils_counted(start: App, size: (Size, Size), palette: ColorSupport) {
+  contacts = start.game.now.rope.contacts
+  for app in every_look(start) {
+    screen = Screen.new(app, size, palette)
+    for post in app.game.paddock.posts {
+      coils = contacts.filter(contact => contact.post == post).sum(contact => contact.coils)
+      expect screen.beads_on(post) == coils
+    }
+  }
+}
+
+test "however the rope lies, the coils that can be counted are the ones that it has" {
+  set_time_limit(120s)
+  apps = every_lie(App.new(each(0..paddocks.size)))
+
+  // The fifth paddock has over a thousand, so each run takes a share. The three palettes with
+  // colors show the same picture, so they take turns.
+  for i in each(0..4)..apps.size by 4 {
+    for palette in [palettes[i % 3], :no_color] { expect_coils_counted(apps[i], (80, 24), palette) }
+  }
+}
+
+test "the coils can be counted at any size from 80 by 24 up" (seed: u64) {
+  set_time_limit(120s)
+  var rng = random.new(seed)
+  coiled = every_lie(App.new(4)).filter(app => app.game.now.rope.contacts.any(it => it.coils > 0))
+  across = 80 + rng.below(180)
+  size = (across, 24 + rng.below(across / 3 - 20))
+  expect_coils_counted(coiled[rng.below(coiled.size)], size, palettes[rng.below(4)])
 }
