@@ -20,6 +20,7 @@ None.
 14. Exactly one dot is marked, and it's the paddock that I'm in.
 15. Holding Shift, Ctrl or Alt never changes what an arrow key does.
 16. From 80 by 24 up, however the rope lies, I can make out every post and the stake, even with no colors.
+17. From 80 by 24 up, the coils that I count on a post are the ones that the rope has there now.
 
 ## Other rules
 - Every paddock is 13 squares by 7, whatever the terminal, so resizing never changes a puzzle. The squares grow to fill the screen, and a hedge fills what's left if they'd be stretched by more than a third.
@@ -44,6 +45,8 @@ None.
 - The rope is drawn clear of every post, on the side that it passes, and no thicker where it's coiled. Only the goat and a red box hide it there, and for a moment a heart or the trophy.
 - With no colors, a post is a thin outline and the stake a double one. From 160 by 48 up they're a disc and a ring, with a gap around them. They're in front of the hearts and the trophy then.
 - With no colors, the rope stops just short of the stake and of the goat, so at 80 by 24 none of it may show while she's beside the stake. A rope that's too short is a thick band.
+- A post or the stake has a bead for each full coil, in the rope's plain color even while the rope is red. They fill two rows of two, from the top left. A bead is a ●, and from 160 by 48 up a square in a dark tray.
+- Beads show in front of a refusal, a hint's mark and the hearts, and never hide the goat, clover or an arrow. A loop with no bead isn't a full coil.
 
 ### Dots
 - There's a dot for each paddock, in order, and all are empty when the game opens.

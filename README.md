@@ -16,11 +16,13 @@ A puzzle for children, in the terminal. Walk the goat to all of her clover. Her 
 
 The bar at the top is the rope that she has left. If the rope is too short for a step, she tugs at it, and the rope and the bar turn red. If a post, a pond or the fence is in the way, that gets a red box instead. Her rope can pass over a pond, but she can't.
 
+Each full coil around a post or the stake uses a square of rope, and puts a bead on that post. Count them to see whether she's winding or unwinding.
+
 If she's stuck, press H, which lights up when the rope is red. Arrows show the shortest way to finish, and the lit one is the key to press next. A violet glow marks each post that the rope has to come off, or unwind from by more than half a turn. The arrows are used up as she follows them, and go if she steps another way.
 
 The dots at the bottom are the ten paddocks. One fills when she finishes it, and the one that she's in has brackets, as in `●○[○]○○○○○○○`. Nothing is saved, so they start empty each time.
 
-It's best in color, in a terminal of at least 80 by 24. In a smaller one, the view follows the goat, so clover, a marked post and the small trophy may be out of view.
+It's best in color, in a terminal of at least 80 by 24. In a smaller one, the view follows the goat, so clover, a marked post and the small trophy may be out of view. With no colors, posts are outlines or have a gap around them, and a rope that's too short is thick.
 
 ## What's proved
 These hold however she walks. The first five hold for any layout of posts too, and not just in the ten paddocks. All are about what the game works out. Reading the keys, the timers and drawing the screen are only tested.
@@ -52,6 +54,7 @@ The proofs don't rule out a crash or a hang, except that moving the rope never l
 - In each paddock, finished or not, and however the rope lies, every refused step puts red on the rope or around what's in the way, and nowhere else in the paddock. What's marked can be seen. Once the last paddock's trophy has shrunk, it hides nothing.
 - In true color, 256 colors and 16, that red is red, nothing else looks like it, and what's in the paddock stands out from the grass. A hint's colors aren't those of the rope or the clover's leaves. This goes by xterm's colors, which a terminal's theme may change.
 - With no colors at 80 by 24, however the rope lies, after each refusal and with a hint or without, every post and the stake is a shape of its own on the screen. The rope shows on the side that it passes, and is thicker when it's too short. Neither it nor a post runs into the goat, and a hint's mark is shaded. The same is tried at random larger sizes.
+- In those same cases, with colors and with none, the beads that can be counted on each post are the rope's coils there.
 - What each key does, however a terminal sends it and whatever is held with an arrow. Also the way the goat is drawn facing, the bar on the screen, when the help's H is lit, and the move to the next paddock.
 
 ## What's checked as it runs

@@ -1,8 +1,8 @@
-// Paints the posts and the stake. A small square has too few pixels to keep those apart from the
-// rope with no colors, so there they're outlined in characters.
+// Paints the posts and the stake, and a bead on them for each coil. A small square has too few
+// pixels to keep those apart from the rope, so there characters do some of the work.
 import ./field { Field }
 import ./grid { Square }
-import ./picture { Picture, Symbol, nearest }
+import ./picture { Paint, Picture, Point, Symbol, nearest }
 import ./rope { Rope }
 
 // As a share of a square.
@@ -13,6 +13,9 @@ const post_radius = 0.27
 const gap = 1.5
 const outline_gap = 0.6
 
+// The places that the beads take in turn, as on a die. No rope is long enough for a fifth coil.
+const bead_places = [(0, 0), (1, 0), (0, 1), (1, 1)]
+
 pub fn paint_post(edit picture: Picture, field: Field, rope: Rope, post: Square) {
   is_stake = post == rope.stake
   picture.disc(field.middle_of(post), radius(field), if is_stake { :iron } else { :bark })
@@ -22,19 +25,73 @@ pub fn paint_post(edit picture: Picture, field: Field, rope: Rope, post: Square)
 fn radius(field: Field) -> F64 { post_radius * F64(field.square_size()) }
 
 // How near a post's middle anything else may come, in pixels.
-pub fn room_for_post(field: Field) -> F64 {
+fn bare_room(field: Field) -> F64 {
   radius(field) + if field.has_large_squares() { gap } else { outline_gap }
+}
+
+// Returns how near a post's middle the rope may come, in pixels.
+pub fn room_for_post(field: Field, rope: Rope, post: Square) -> F64 {
+  if not has_tray(field, rope, post) { return bare_room(field) }
+  half = F64(tray_half(field))
+  max(bare_room(field), (half - 0.5).hypot(half - 1.5) + gap)
 }
 
 // With no colors, a post would run together with whatever touches it. So this clears a gap around
 // it, and draws it again, as an outline if it's small.
 pub fn set_post_apart(edit picture: Picture, field: Field, rope: Rope, post: Square) {
   middle = field.middle_of(post)
-  picture.disc(middle, room_for_post(field), :black)
+  picture.disc(middle, bare_room(field), :black)
+  if has_tray(field, rope, post) {
+    fill_tray(edit picture, middle, tray_half(field) + 1, :black)
+  }
+
   if field.has_large_squares() { return paint_post(edit picture, field, rope, post) }
 
   (column, row) = (nearest(middle.x) - 2, nearest(middle.y) / 2 - 1)
   for i, text in if post == rope.stake { ["╔══╗", "╚══╝"] } else { ["╭──╮", "╰──╯"] } {
     picture.symbols.push(Symbol { column, row: row + i, text, paint: :wood })
   }
+}
+
+// In a large square the beads lie in a dark tray, and in a small one they're characters.
+pub fn paint_beads(edit picture: Picture, field: Field, rope: Rope, post: Square) {
+  (middle, places) = (field.middle_of(post), bead_places[..coils_on(rope, post)])
+  (x, y) = (nearest(middle.x), nearest(middle.y))
+  if has_tray(field, rope, post) {
+    (size, half) = (bead_size(field), tray_half(field))
+    fill_tray(edit picture, middle, half, if post == rope.stake { :iron } else { :bark })
+    picture.dot(middle, 2 * half - 2, :black)
+    for (across, down) in places {
+      (left, top) = (x - 1 - size + across * (size + 2), y - 1 - size + down * (size + 2))
+      picture.fill(left, top, size, size, :rope)
+    }
+  } else if not places.is_empty() {
+    // With 16 colors, wood would look like more beads.
+    picture.disc(middle, radius(field) * 0.6, :bark)
+    for (across, down) in places {
+      (column, row) = (x - 1 + across, y / 2 - 1 + down)
+      picture.symbols.push(Symbol { column, row, text: "●", paint: :rope })
+    }
+  }
+}
+
+fn coils_on(rope: Rope, post: Square) -> Int {
+  rope.contacts.sum(contact => if contact.post == post { contact.coils } else { 0 })
+}
+
+fn has_tray(field: Field, rope: Rope, post: Square) -> Bool {
+  field.has_large_squares() and coils_on(rope, post) > 0
+}
+
+// In pixels.
+fn bead_size(field: Field) -> Int { max(field.square_size() / 8, 2) }
+
+// Half a tray's width is a bead, a pixel on each side of it, and the rim.
+fn tray_half(field: Field) -> Int { bead_size(field) + 3 }
+
+// Fills a square but for its corners.
+fn fill_tray(edit picture: Picture, middle: Point, half: Int, paint: Paint) {
+  (left, top) = (nearest(middle.x) - half, nearest(middle.y) - half)
+  picture.fill(left, top + 1, 2 * half, 2 * half - 2, paint)
+  picture.fill(left + 1, top, 2 * half - 2, 2 * half, paint)
 }

@@ -31,7 +31,7 @@ pub fn trace_rope(rope: Rope, posts: [Square]) -> List<Point> {
 // Returns that line in a picture. There it's moved out of each post's circle, but for where it's
 // tied to the stake.
 pub fn place_rope(field: Field, rope: Rope, posts: [Square]) -> List<Point> {
-  circles = posts.map(post => circle_around(field, post))
+  circles = posts.map(post => circle_around(field, rope, post))
   corners = trace_rope(rope, posts).map(point => field.locate(point))
   var line: List<Point> = [field.middle_of(rope.stake)], has_left_stake = false
   for i in 1..corners.size {
@@ -54,9 +54,9 @@ pub fn place_rope(field: Field, rope: Rope, posts: [Square]) -> List<Point> {
 pub data Circle { middle: Point, radius: F64 }
 
 // Returns the tightest circle that the rope can follow, and still leave a post its room.
-pub fn circle_around(field: Field, post: Square) -> Circle {
+pub fn circle_around(field: Field, rope: Rope, post: Square) -> Circle {
   // The line is drawn with square dots, whose corners reach farthest.
-  radius = room_for_post(field) + F64(field.stroke()) * 0.5.sqrt()
+  radius = room_for_post(field, rope, post) + F64(field.stroke()) * 0.5.sqrt()
   Circle { middle: field.middle_of(post), radius }
 }
 

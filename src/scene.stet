@@ -6,7 +6,7 @@ import ./game { Game, Refusal }
 import ./grid { Direction, Square, columns, rows }
 import ./paddock { Paddock }
 import ./picture { Paint, Picture, Point }
-import ./posts { paint_post, set_post_apart }
+import ./posts { paint_beads, paint_post, set_post_apart }
 import ./rope_line { circle_around, place_rope }
 import ./sprites
 
@@ -36,6 +36,7 @@ pub fn paint_scene(
   mark_refusal(edit picture, field, app)
   if app.mood is :eating { paint_heart(edit picture, field, app) }
   if not has_colors { set_apart(edit picture, field, app) }
+  for post in app.game.paddock.posts { paint_beads(edit picture, field, app.game.now.rope, post) }
   paint_goat(edit picture, field, app, app.beat)
   if app.hint is some(hint) {
     paint_arrows(edit picture, field, hint, app.game.now, foreground(picture, field, app))
@@ -66,7 +67,7 @@ fn foreground(scene: Picture, field: Field, app: App) -> Picture {
 
   // A plate mustn't hide which side of a post the rope passes.
   for contact in app.game.now.rope.contacts {
-    circle = circle_around(field, contact.post)
+    circle = circle_around(field, app.game.now.rope, contact.post)
     picture.disc(circle.middle, circle.radius + F64(field.stroke()) / 2.0, :rope)
   }
 

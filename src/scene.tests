@@ -5,6 +5,7 @@ import ./hint { Hint }
 import ./layouts { paddocks }
 import ./picture { Sign, nearest }
 import ./plays { every_lie, every_look, played, with_all_arrows }
+import ./rope { Rope }
 import ./rope_line { trace_rope }
 import ./screen { Look, Screen }
 import ./solver { shortest_walk }
@@ -133,11 +134,17 @@ fn Scene.expect_red_box(self, left: Int, top: Int, width: Int, height: Int) {
   expect Set.of(red.map(pixel => pixel.1)).size >= height * 3 / 4
 }
 
-// Expects the white middle of a red rope to show all along `line`, except where the goat covers it.
-fn Scene.expect_whole_rope(self, line: [Point], goat: Square) {
+fn is_coiled_on(rope: Rope, post: Square) -> Bool {
+  rope.contacts.any(contact => contact.post == post and contact.coils > 0)
+}
+
+// Expects the white middle of a red rope to show all along `line`, except where the goat covers it,
+// or the beads on a coiled stake do.
+fn Scene.expect_whole_rope(self, line: [Point], rope: Rope) {
   var middle = Picture.new(@picture.width, @picture.height / 2, :grass)
   for i in 1..line.size { middle.line(line[i - 1], line[i], 1, :rope) }
-  middle.dot(@field.middle_of(goat), 2 * @field.square_size(), :grass)
+  middle.dot(@field.middle_of(rope.goat), 2 * @field.square_size(), :grass)
+  if is_coiled_on(rope, rope.stake) { middle.dot(@field.middle_of(rope.stake), 2, :grass) }
   for y in 0..middle.height {
     for x in 0..middle.width {
       if middle.at(x, y) == :rope { expect @picture.at(x, y) == :white }
@@ -160,8 +167,10 @@ fn expect_refusal_shown(app: App, refusal: Refusal, direction: Direction, cells:
       } else if square == rope.stake {
         expect scene.pixels_of(:iron, square) > 0
       } else {
+        // A coiled post is dark behind its beads.
         middle = field.middle_of(square)
-        expect scene.picture.at(nearest(middle.x), nearest(middle.y)) == :wood
+        expect scene.picture.at(nearest(middle.x), nearest(middle.y))
+          == if is_coiled_on(rope, square) { Paint.bark } else { Paint.wood }
       }
     }
     :in_the_way(:fence) => {
@@ -175,7 +184,7 @@ fn expect_refusal_shown(app: App, refusal: Refusal, direction: Direction, cells:
     }
     :rope_too_short => {
       line = place_rope(field, rope, app.game.paddock.posts)
-      scene.expect_whole_rope(line, rope.goat)
+      scene.expect_whole_rope(line, rope)
 
       // The red follows the rope, and reaches back to the stake.
       var near_rope = Picture.new(cells.0, cells.1, :grass)
@@ -751,4 +760,13 @@ test "with no colors, they stand apart at any size from 80 by 24 up" (seed: u64)
   apps = every_lie(App.new(if rng.below(2) == 0 { 4 } else { rng.below(paddocks.size) }))
   across = 80 + rng.below(180)
   expect_all_apart(apps[rng.below(apps.size)], (across, 24 + rng.below(across / 3 - 20)))
+}
+
+test "beside a coiled post on a large screen, the arrows are still large" {
+  set_time_limit(120s)
+  apps = every_lie(App.new(4)).filter(app => app.game.now.rope.contacts.any(it => it.coils > 0))
+  cells = each((160, 46), (200, 53))
+  for i in each(0..4)..apps.size by 40 {
+    if not apps[i].game.is_finished() { expect_large_arrows(apps[i], cells) }
+  }
 }
