@@ -59,7 +59,7 @@ None.
 - The way is the shortest walk that eats all the remaining clover, from where she stands and as her rope lies. Between equal walks, the first step that differs decides, in the order up, down, left, right.
 - H shows the way's next three steps, or fewer if the next bite comes sooner. If the arrows stop short of that bite, H extends them to it. If they reach it, H hides them. In a finished paddock H does nothing. It answers within a tenth of a second.
 - Each step is an arrow on the square that it leads to, pointing like the key to press, and the first stands out. Where the way enters a square twice, the earlier arrow shows. No arrow covers the goat, and clover under one is still plainly clover.
-- An arrow is a character on a dark plate, and the first has a larger plate that's lit. It moves aside within its square for the red and the goat, and may then be half over the square's edge. Where a red rope fills the square, it may take one character of the rope's red edge.
+- An arrow is a character on a dark plate, and the first has a larger plate that's lit. It moves aside within its square for the red, the goat and the rope around a post, and may then be half over the square's edge. Where a red rope fills the square, it may take one character of the rope's red edge.
 - From 160 by 48 up, an arrow is a drawing on its plate, at least a third as long as its square is in that direction. It's still a character on clover. One that shares its square with a refusal's red may be small, as a drawing or as a character.
 - While arrows show, a post or the stake is marked just if the rope is bent around it now, and either comes off it on the way to that bite, or by that bite has unwound from it by more than half a turn. That's measured at the bite, and exactly half isn't enough. Coming off counts even if the rope catches there again, and just straightening against the post doesn't. The mark is a violet glow, which is shading with no colors. A rope that runs straight past a post isn't bent around it, unless it's coiled there.
 - Taking the first arrow's step uses that arrow up, and no new ones come. Any other step clears the hint, as do R, N and P. A refused step leaves it as it is.

@@ -53,7 +53,7 @@ The proofs don't rule out a crash or a hang, except that moving the rope never l
 - All through the solution of each paddock, at three sizes of screen, the goat, the posts, the ponds and the uneaten clover are drawn in their own squares and no others. The rope's line passes on the right side of each post, however the rope lies.
 - In each paddock, finished or not, and however the rope lies, every refused step puts red on the rope or around what's in the way, and nowhere else in the paddock. What's marked can be seen. Once the last paddock's trophy has shrunk, it hides nothing.
 - In true color, 256 colors and 16, that red is red, nothing else looks like it, and what's in the paddock stands out from the grass. A hint's colors aren't those of the rope or the clover's leaves. This goes by xterm's colors, which a terminal's theme may change.
-- With no colors at 80 by 24, however the rope lies, after each refusal and with a hint or without, every post and the stake is a shape of its own on the screen. The rope shows on the side that it passes, and is thicker when it's too short. Neither it nor a post runs into the goat, and a hint's mark is shaded. The same is tried at random larger sizes.
+- With no colors at 80 by 24, however the rope lies, after each refusal and with a hint or without, every post and the stake is a shape of its own on the screen. The rope shows on the side that it passes, and is thicker when it's too short. Neither the rope nor a post runs into the goat, though one outline can cover the tip of her tail as she backs from the fence. A hint's mark is shaded. The same is tried at random larger sizes.
 - In those same cases, with colors and with none, the beads that can be counted on each post are the rope's coils there.
 - What each key does, however a terminal sends it and whatever is held with an arrow. Also the way the goat is drawn facing, the bar on the screen, when the help's H is lit, and the move to the next paddock.
 
