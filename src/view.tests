@@ -1,45 +1,11 @@
-// A Session runs the view with no terminal.
 import random
 import extra/tui { Frame, Run }
 import ./app { PaddockIndex }
 import ./eye { are_distinct, is_red }
 import ./grid { Direction }
+import ./player { Player, arrow_key, arrows, backspace }
 import ./solver { shortest_walk }
 import ./walks { at }
-
-const backspace = "\x7f"
-
-// Turns a walk such as "RRUL" into arrow keys.
-fn arrows(walk: Str) -> Text {
-  walk.char_list()
-    .map(letter => match letter {
-      'U' => "\x1b[A"
-      'D' => "\x1b[B"
-      'R' => "\x1b[C"
-      else => "\x1b[D"
-    })
-    .join("")
-}
-
-fn arrow_key(direction: Direction) -> Text { arrows(direction.name.first_bytes(1).upper_ascii()) }
-
-type Player { app: App, session: ui.Session, palette: ColorSupport = :no_color }
-
-fn Player.new(columns: Int = 80, rows: Int = 24) -> Player {
-  Player { app: App.new(), session: ui.Session.new((columns, rows)) }
-}
-
-// Returns the screen after these keys.
-fn Player.press(edit self, keys: Str) -> ignorable Frame {
-  @session.send_keys(keys)
-  @session.render((edit provider) => with ui.View = edit provider { show(edit @app, @palette) })
-}
-
-// Returns the dots that are on the screen after these keys.
-fn Player.dots_after(edit self, keys: Str) -> Text {
-  screen = @press(keys).text()
-  screen.lines().last()?.words().first() else panic("the last line is blank")
-}
 
 fn has_red(rows: [List<Run>]) -> Bool {
   rows.any(runs => runs.any(run => is_red(run.style.color) or is_red(run.style.background)))
