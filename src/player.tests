@@ -43,3 +43,24 @@ pub fn Player.dots_after(edit self, keys: Str) -> Text {
   screen = @press(keys).text()
   screen.lines().last()?.words().first() else panic("the last line is blank")
 }
+
+// Lets time pass, and returns the screens that are shown meanwhile, ten to a second.
+pub fn Player.wait(edit self, time: Duration) -> ignorable List<Frame> {
+  List.filled_by(time.ms() / 100, _ => {
+    @session.advance(100ms)
+    @press("")
+  })
+}
+
+// Presses only H and the lit arrow's key until the paddock is finished. Returns how many steps that
+// took.
+pub fn Player.follow_hints(edit self) -> ignorable Int {
+  var steps = 0
+  while not @app.game.is_finished() {
+    if @app.hint is none { @press("h") }
+    @press(arrow_key((@app.hint else panic("there's clover left")).arrows()[0].direction))
+    steps += 1
+  }
+
+  steps
+}

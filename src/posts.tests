@@ -67,6 +67,21 @@ test "each round of a post adds a coil on its last step, and a refusal and a hin
   }
 }
 
+test "the beads come at the top left, top right, bottom left and bottom right, and none moves" {
+  var app = played(5, "URRRD")
+  palette = each(palettes)
+
+  // These are the top halves of the four cells around the middle of the post at (5, 3).
+  places = [(33, 20), (34, 20), (33, 22), (34, 22)]
+  for coils in 1..=4 {
+    play(edit app, "DLLUURRD")
+    screen = Screen.new(app, (80, 24), palette)
+    beads = screen.pixels_near(at(5, 3), 0.5)
+      .filter(((x, y)) => y % 2 == 0 and screen.at(x, y) is :bead(_))
+    expect beads == places[..coils]
+  }
+}
+
 fn expect_coils_counted(start: App, size: (Size, Size), palette: ColorSupport) {
   contacts = start.game.now.rope.contacts
   for app in every_look(start) {

@@ -4,6 +4,7 @@ import ./atlas { Atlas }
 import ./hint { Hint }
 import ./layouts { paddocks }
 import ./picture { Sign, nearest }
+import ./player { Player, arrows }
 import ./plays { every_lie, every_look, played, with_all_arrows }
 import ./rope { Rope }
 import ./rope_line { trace_rope }
@@ -256,6 +257,16 @@ test "a pond that's in the way is boxed in, and the rope stays as it was" {
   expect shows(app, at(4, 3), :rope) and not shows(app, at(4, 3), :alarm)
 }
 
+test "if a pond is in the way and the rope is too short as well, it's the pond that's marked" {
+  app = played(10, "DRRRRRRRRUU" + "U")
+  (paddock, rope) = (app.game.paddock, app.game.now.rope)
+  expect rope.goat == at(9, 4) and 585_000 <= app.game.slack() < 595_000
+  expect rope.pulled_to(at(9, 3), paddock.posts).length() > paddock.reach()
+
+  expect_refusal_shown(app, :in_the_way(:pond), :up, (80, 22))
+  expect shows(app, at(5, 5), :rope) and not shows(app, at(5, 5), :white)
+}
+
 test "a fence that's in the way turns red, and the rope stays as it was" {
   (walk, fence, rope) = each(
     ("UUUU", at(4, 0), at(4, 2)),
@@ -305,6 +316,27 @@ test "she eats with clover in her mouth and a heart above her, and then the patc
   expect shows(app, at(7, 2), :leaf) and not shows(app, at(7, 1), :pink)
   app.walk(:left)
   expect not shows(app, at(7, 2), :leaf)
+}
+
+test "near the top fence her heart shows below her, and two seconds later it's gone" {
+  var player = Player.new()
+  player.press("nnn" + arrows("UURRRR"))
+  expect player.app.mood == :eating and player.app.game.now.rope.goat == at(8, 1)
+  expect shows(player.app, at(8, 2), :pink) and not shows(player.app, at(8, 0), :pink)
+  player.wait(2s)
+  expect not shows(player.app, at(8, 2), :pink) and not shows(player.app, at(8, 3), :pink)
+}
+
+test "she rocks back from what's in her way, unless a post is right behind her" {
+  (keys, goat, direction, poses) = each(
+    ("nnnn" + arrows("URRU"), at(5, 2), Direction.up, 1),
+    (arrows("L"), at(5, 3), Direction.left, 2),
+  )
+  var player = Player.new()
+  first = player.press(keys).text()
+  expect player.app.game.now.rope.goat == goat
+  expect player.app.mood == :stopped(:in_the_way(:post), direction)
+  expect Set.of([first] + player.wait(2s).map(frame => frame.text())).size == poses
 }
 
 test "a post still shows when a rope that's too short is coiled around it" {
@@ -769,4 +801,24 @@ test "beside a coiled post on a large screen, the arrows are still large" {
   for i in each(0..4)..apps.size by 40 {
     if not apps[i].game.is_finished() { expect_large_arrows(apps[i], cells) }
   }
+}
+
+test "with no colors, the posts and the stake keep their outlines among the hearts and the trophy" {
+  var player = Player.new()
+  player.press("p")
+  player.follow_hints()
+  (posts, stake) = (player.app.game.paddock.posts, player.app.game.now.rope.stake)
+  expect posts.size == 13
+
+  for frame in [player.press("")] + player.wait(2900ms) {
+    // A square is six cells by three, below the bar and right of the fence.
+    lines = frame.text().lines().map(line => line.char_list())
+    for post in posts {
+      (column, row) = (2 + 6 * post.x, 2 + 3 * post.y)
+      outline = lines[row][column..column + 4] + lines[row + 1][column..column + 4]
+      expect outline == (if post == stake { "╔══╗╚══╝" } else { "╭──╮╰──╯" }).char_list()
+    }
+  }
+
+  expect player.app.is_celebrating()
 }

@@ -149,6 +149,14 @@ test "the bar doesn't blame the rope when something is in the way" {
   expect not player.press(arrows(each("L", "DDDD"))).text().contains("×")
 }
 
+test "if a pond is in the way and the rope is too short as well, the bar and the help stay plain" {
+  var player = Player { ..Player.new(), palette: each(palettes) }
+  before = player.press("p" + arrows("DRRRRRRRRUU")).runs()
+  after = player.press(arrows("U")).runs()
+  expect after != before and after[0] == before[0] and after[23] == before[23]
+  expect not has_red(after[..1]) and after[23].all(run => not run.style.reverse)
+}
+
 test "with any number of colors, each refusal puts red on the screen, and Backspace clears it" {
   // In the second paddock, these meet the stake, a pond, the fence and the end of the rope.
   (walk, is_too_short) = each(("L", false), ("RR", false), ("UUUU", false), ("DDRRRRR", true))
@@ -204,6 +212,19 @@ test "with any number of colors, H puts arrows on the squares that they lead to"
 
   // H leaves the bar as it was, red or not.
   if keys.lower_ascii().trim_chars("h") == "" { expect after.runs()[0] == before.runs()[0] }
+}
+
+test "resizing and back leaves the screen as it was, and the hint goes on" {
+  var player = Player { ..Player.new(), palette: each(palettes) }
+  before = player.press("nnn" + arrows("UURRRRDDD") + "h").runs()
+  for size in [(200, 55), (40, 10), (80, 24)] {
+    player.session.resize(size)
+    expect player.press("").columns == size.0
+  }
+
+  expect player.press("").runs() == before
+  expect arrows_on(player.press(arrows("U"))) == "↑81 [↑82]"
+  expect player.app.game.now.rope.goat == at(8, 3)
 }
 
 test "the key help names H, and all of it fits 80 columns" {
@@ -284,12 +305,7 @@ test "finishing a later paddock fills none of the dots before it" {
 test "following the hints fills a dot too, and the last paddock alone still gets the trophy" {
   var player = Player.new()
   player.press("p")
-  for _ in 0..42 {
-    if player.app.hint is none { player.press("h") }
-    hint = player.app.hint else panic("there's clover left")
-    player.press(arrow_key(hint.arrows()[0].direction))
-  }
-
+  expect player.follow_hints() == 42
   expect player.dots_after("") == "○○○○○○○○○[●]" and player.app.is_celebrating()
   player.session.advance(3s)
   expect player.dots_after("") == "○○○○○○○○○[●]" and player.app.has_celebrated
@@ -381,6 +397,19 @@ test "taking back the last bite keeps her in the paddock" {
   player.session.advance(celebration_time - 1s)
   player.press("")
   expect player.app.paddock_index == 0 and player.app.game.is_finished()
+}
+
+test "N or R during the hearts stops their timer, and can't be taken back" {
+  (key, dots) = each(("n", "●[○]○○○○○○○○"), ("r", "[●]○○○○○○○○○"))
+  var player = Player.new()
+  player.press(arrows("URRDRR"))
+  player.wait(1s)
+  player.press(key)
+  player.wait(4s)
+  expect player.dots_after("") == dots
+
+  (app, screen) = (copy player.app, player.press("").runs())
+  expect player.press(backspace).runs() == screen and player.app == app
 }
 
 test "N and P choose a paddock, and R starts it again" {
