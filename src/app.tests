@@ -1,15 +1,9 @@
-import ./walks { steps }
-
-fn after(walk: Str) -> App {
-  var app = App.new()
-  for direction in steps(walk) { app.walk(direction) }
-  app
-}
+import ./plays { played }
 
 test "taking back a step turns her to face the way that she did" {
   (walk, step) = each(("U", Direction.left), ("UL", :right), ("UL", :up))
-  var app = after(walk)
+  var app = played(1, walk)
   app.walk(step)
   app.undo()
-  expect app == after(walk)
+  expect app == played(1, walk)
 }

@@ -1,5 +1,6 @@
 import ./game { Game, rope_after_step }
 import ./grid { Direction, Square }
+import ./plays { played }
 import ./real_rope { Route }
 import ./rope { Rope }
 import ./solver { shortest_walk, shortest_wrong_walk }
@@ -50,7 +51,7 @@ test "after the first paddock, the side on which she passes a post decides if sh
 }
 
 test "a paddock whose rope is long enough for either side isn't a puzzle" {
-  (paddock, patch) = (paddocks[1], at(8, 5))
+  (paddock, patch) = (played(2, "").game.paddock, at(8, 5))
   expect tempting_wrong_walk(paddock, patch) == steps("UURRRDDDDR")
   expect tempting_wrong_walk(Paddock { ..paddock, rope_length: 7 }, patch) is none
 }

@@ -14,7 +14,7 @@ pub fn play(edit app: App, keys: Str) {
   }
 }
 
-// Paddocks are counted from 1 here, as a player would.
+// Returns a paddock after those keys. A test that names a paddock counts from 1, as a player would.
 pub fn played(paddock_number: Int, keys: Str) -> App {
   var app = App.new(paddock_number - 1)
   play(edit app, keys)

@@ -107,7 +107,8 @@ test "however the rope lies, the coils that can be counted are the ones that it 
 test "the coils can be counted at any size from 80 by 24 up" (seed: u64) {
   set_time_limit(120s)
   var rng = random.new(seed)
-  coiled = every_lie(App.new(4)).filter(app => app.game.now.rope.contacts.any(it => it.coils > 0))
+  coiled =
+    every_lie(played(5, "")).filter(app => app.game.now.rope.contacts.any(it => it.coils > 0))
   across = 80 + rng.below(180)
   size = (across, 24 + rng.below(across / 3 - 20))
   expect_coils_counted(coiled[rng.below(coiled.size)], size, palettes[rng.below(4)])

@@ -10,13 +10,7 @@ import ./rope { Rope }
 import ./rope_line { trace_rope }
 import ./screen { Look, Screen }
 import ./solver { shortest_walk }
-import ./walks { at, steps }
-
-fn after(walk: Str, paddock_index: PaddockIndex = 0) -> App {
-  var app = App.new(paddock_index)
-  for direction in steps(walk) { app.walk(direction) }
-  app
-}
+import ./walks { at, tenth_solution }
 
 // Returns whether any pixel of a square has this paint, on a terminal of 80 by 24.
 fn shows(app: App, square: Square, paint: Paint) -> Bool {
@@ -237,21 +231,22 @@ test "on a screen too small for the paddock, the red is still in view" {
 // In the first paddock the stake is at (4, 3), and the goat starts at (5, 3).
 
 test "a rope that's too short turns red, and nothing ahead of her does" {
-  expect shows(after("DLLLL"), at(3, 3), :rope) and not shows(after("DLLLL"), at(3, 3), :alarm)
-  app = after("DRRRR")
+  expect shows(played(1, "DLLLL"), at(3, 3), :rope)
+    and not shows(played(1, "DLLLL"), at(3, 3), :alarm)
+  app = played(1, "DRRRR")
   expect shows(app, at(5, 3), :alarm) and not shows(app, at(5, 3), :rope)
   expect not shows(app, at(9, 4), :alarm)
 }
 
 test "a post that's in the way is boxed in, and the rope stays as it was" {
-  app = after("ULD")
+  app = played(1, "ULD")
   expect shows(app, at(4, 3), :white) and shows(app, at(4, 3), :iron)
   expect [at(3, 3), at(5, 3), at(4, 4)].all(square => shows(app, square, :alarm))
   expect shows(app, at(4, 3), :rope)
 }
 
 test "a pond that's in the way is boxed in, and the rope stays as it was" {
-  app = after("RR", paddock_index: 1)
+  app = played(2, "RR")
   expect shows(app, at(6, 3), :white) and shows(app, at(6, 3), :water)
   expect [at(6, 2), at(7, 3), at(6, 4)].all(square => shows(app, square, :alarm))
   expect shows(app, at(4, 3), :rope) and not shows(app, at(4, 3), :alarm)
@@ -273,13 +268,13 @@ test "a fence that's in the way turns red, and the rope stays as it was" {
     ("DDDD", at(4, 6), at(4, 4)),
     ("ULLLLLDL", at(0, 2), at(2, 3)),
   )
-  app = after(walk)
+  app = played(1, walk)
   expect shows(app, fence, :alarm)
   expect shows(app, rope, :rope) and not shows(app, rope, :alarm)
 }
 
 test "only the piece of fence in front of her is marked, and with no colors gaps set it apart" {
-  picture = paint_scene(after("UUUU", paddock_index: 3), 80, 22)
+  picture = paint_scene(played(4, "UUUU"), 80, 22)
 
   // She's on (4, 0), whose pixels are 25 to 30.
   marked = List.filled_by(80, x => x).filter(x => picture.at(x, 0) is :alarm | :white)
@@ -290,7 +285,7 @@ test "only the piece of fence in front of her is marked, and with no colors gaps
 test "she's drawn facing the way that she last went sideways" {
   // The second pair of walks ends on clover.
   (walk, side) = each(("URU", 1), ("ULU", -1), ("URR", 1), ("RRRUL", -1))
-  app = after(walk)
+  app = played(1, walk)
   scene = Scene.new(app, each(scene_sizes))
   middle = scene.field.middle_of(app.game.now.rope.goat)
   (x, y, radius) = (nearest(middle.x), nearest(middle.y), scene.field.square_size() / 2)
@@ -307,7 +302,7 @@ test "she's drawn facing the way that she last went sideways" {
 }
 
 test "she eats with clover in her mouth and a heart above her, and then the patch is gone" {
-  var app = after("RRU")
+  var app = played(1, "RRU")
   for _ in 0..4 {
     expect shows(app, at(7, 2), :leaf) and shows(app, at(7, 1), :pink)
     app.animate()
@@ -340,14 +335,12 @@ test "she rocks back from what's in her way, unless a post is right behind her" 
 }
 
 test "a post still shows when a rope that's too short is coiled around it" {
-  app = after("URRRDDLLUURRDDLLUURRDDRR", paddock_index: 4)
+  app = played(5, "URRRDDLLUURRDDLLUURRDDRR")
   expect app.is_straining() and shows(app, at(5, 3), :bark)
 }
 
 // Returns the last paddock after a walk that starts from her last bite, at (0, 0).
-fn after_winning(walk: Str) -> App {
-  after("DRRRRUURRUURRLLDDDDLLLLUUUURRUURRRLLLLLLLL" + walk, paddock_index: paddocks.size - 1)
-}
+fn after_winning(walk: Str) -> App { played(10, tenth_solution + walk) }
 
 test "the trophy doesn't hide the post or the pond that's in her way" {
   (walk, square, paint) =
@@ -593,9 +586,9 @@ test "wherever she is, every arrow and mark shows, and none hides the goat, the 
 }
 
 test "at any size, the arrows stay still while she tugs, steps back or chews" {
-  (walk, paddock_index) = each(("RRRRR", 0), ("RRU", 0), ("UURRRRDDDD", 3), ("L", 7))
+  (paddock_number, walk) = each((1, "RRRRR"), (1, "RRU"), (4, "UURRRRDDDD"), (8, "L"))
   cells = each(scene_sizes)
-  var plain = after(walk, paddock_index), app = with_all_arrows(plain)
+  var plain = played(paddock_number, walk), app = with_all_arrows(plain)
   first = Scene.new(app, cells)
   for _ in 0..=heart_beats {
     scene = Scene.new(app, cells)
@@ -789,14 +782,14 @@ test "with no colors, however the rope lies, each post, the stake and the goat s
 test "with no colors, they stand apart at any size from 80 by 24 up" (seed: u64) {
   set_time_limit(120s)
   var rng = random.new(seed)
-  apps = every_lie(App.new(if rng.below(2) == 0 { 4 } else { rng.below(paddocks.size) }))
+  apps = every_lie(played(if rng.below(2) == 0 { 5 } else { 1 + rng.below(paddocks.size) }, ""))
   across = 80 + rng.below(180)
   expect_all_apart(apps[rng.below(apps.size)], (across, 24 + rng.below(across / 3 - 20)))
 }
 
 test "beside a coiled post on a large screen, the arrows are still large" {
   set_time_limit(120s)
-  apps = every_lie(App.new(4)).filter(app => app.game.now.rope.contacts.any(it => it.coils > 0))
+  apps = every_lie(played(5, "")).filter(app => app.game.now.rope.contacts.any(it => it.coils > 0))
   cells = each((160, 46), (200, 53))
   for i in each(0..4)..apps.size by 40 {
     if not apps[i].game.is_finished() { expect_large_arrows(apps[i], cells) }

@@ -4,8 +4,9 @@ import ./app { PaddockIndex }
 import ./eye { are_distinct, is_red }
 import ./grid { Direction }
 import ./player { Player, arrow_key, arrows, backspace }
+import ./plays { played }
 import ./solver { shortest_walk }
-import ./walks { at }
+import ./walks { at, tenth_solution }
 
 fn has_red(rows: [List<Run>]) -> Bool {
   rows.any(runs => runs.any(run => is_red(run.style.color) or is_red(run.style.background)))
@@ -299,7 +300,7 @@ test "finishing a later paddock fills none of the dots before it" {
   var player = Player.new()
   expect player.dots_after("nnn" + arrows("UURRRRLLLDDDDRRR")) == "○○○[●]○○○○○○"
   player.session.advance(3s)
-  expect player.dots_after("") == "○○○●[○]○○○○○" and player.app.game == App.new(4).game
+  expect player.dots_after("") == "○○○●[○]○○○○○" and player.app.game == played(5, "").game
 }
 
 test "following the hints fills a dot too, and the last paddock alone still gets the trophy" {
@@ -365,7 +366,7 @@ test "whatever is pressed, the dots show what she has finished and where she is"
 
 test "the trophy shrinks three seconds after the last bite, even if she walks on" {
   var player = Player.new()
-  player.press("p" + arrows("DRRRRUURRUURRLLDDDDLLLLUUUURRUURRRLLLLLLLL"))
+  player.press("p" + arrows(tenth_solution))
 
   // Taking back the last bite and eating it again gets the whole celebration.
   for _ in 0..2 {
@@ -413,10 +414,11 @@ test "N or R during the hearts stops their timer, and can't be taken back" {
 }
 
 test "N and P choose a paddock, and R starts it again" {
-  (keys, index) = each(("n", 1), ("NNp", 1), ("p", 9), ("Pn", 0), ("nn" + arrows("UU") + "r", 2))
+  (keys, paddock_number) =
+    each(("n", 2), ("NNp", 2), ("p", 10), ("Pn", 1), ("nn" + arrows("UU") + "r", 3))
   var player = Player.new()
   player.press(keys)
-  expect player.app == App.new(index)
+  expect player.app == played(paddock_number, "")
 }
 
 test "Q quits, with Caps Lock or without" {

@@ -1,6 +1,9 @@
 // Shorthand for tests.
 import ./grid { Column, Direction, Row, Square }
 
+// The shortest walk that finishes the tenth paddock. Her last bite is at (0, 0).
+pub const tenth_solution = "DRRRRUURRUURRLLDDDDLLLLUUUURRUURRRLLLLLLLL"
+
 pub fn at(x: Column, y: Row) -> Square { Square { x, y } }
 
 // Reads a walk such as "RRUL", which has a letter for each step.

@@ -1,11 +1,10 @@
 import ./atlas { Atlas }
-import ./game { Game }
 import ./layouts { paddocks }
+import ./plays { played }
 import ./walks { steps }
 
 fn way_after(paddock_number: Int, walk: Str) -> List<Direction> {
-  var game = Game.new(paddocks[paddock_number - 1])
-  for direction in steps(walk) { _ = game.step(direction) }
+  game = played(paddock_number, walk).game
   find_way(game.paddock, game.now)
 }
 
