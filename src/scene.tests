@@ -3,6 +3,7 @@ import ./app { PaddockIndex }
 import ./atlas { Atlas }
 import ./hint { Hint }
 import ./layouts { paddocks }
+import ./painting { Painting, shows, sizes_for_each_sprite }
 import ./picture { Sign, nearest }
 import ./player { Player, arrows }
 import ./plays { every_lie, every_look, played, with_all_arrows }
@@ -12,45 +13,8 @@ import ./screen { Look, Screen }
 import ./solver { shortest_walk }
 import ./walks { at, tenth_solution }
 
-// Returns whether any pixel of a square has this paint, on a terminal of 80 by 24.
-fn shows(app: App, square: Square, paint: Paint) -> Bool {
-  picture = paint_scene(app, 80, 22)
-  (left, top, width, height) = Field.fit(80, 44, app.game.now.rope.goat).bounds_of(square)
-  for y in top..top + height {
-    for x in left..left + width {
-      if picture.at(x, y) == paint { return true }
-    }
-  }
-
-  false
-}
-
-// A painted scene, and where its squares are.
-type Scene { picture: Picture, field: Field }
-
-fn Scene.new(app: App, cells: (Size, Size)) -> Scene {
-  picture = paint_scene(app, cells.0, cells.1)
-  Scene { field: Field.fit(picture.width, picture.height, app.game.now.rope.goat), picture }
-}
-
-// Counts a paint in a square. This leaves out its rim, since a goat is wider than her square.
-fn Scene.pixels_of(self, paint: Paint, square: Square) -> Int {
-  (left, top, width, height) = @field.bounds_of(square)
-  var count = 0
-  for y in top + height / 4..top + height - height / 4 {
-    for x in left + width / 4..left + width - width / 4 {
-      if @picture.at(x, y) == paint { count += 1 }
-    }
-  }
-
-  count
-}
-
-// These have the small sprites, the large ones, and the large ones doubled.
-const scene_sizes: [(Size, Size); 3] = [(80, 22), (130, 38), (250, 68)]
-
-fn expect_squares_as_they_are(app: App, cells: (Size, Size)) {
-  scene = Scene.new(app, cells)
+fn expect_squares_as_they_are(app: App, size: (Size, Size)) {
+  scene = Painting.new(app, size)
   (paddock, now) = (app.game.paddock, app.game.now)
   for y in 0..rows {
     for x in 0..columns {
@@ -72,16 +36,16 @@ fn expect_squares_as_they_are(app: App, cells: (Size, Size)) {
 
 test "all through each paddock, the goat, posts, ponds and clover show just where they are" {
   var app = App.new(each(0..paddocks.size))
-  cells = each(scene_sizes)
+  size = each(sizes_for_each_sprite)
   for direction in shortest_walk(app.game.paddock) else panic("a paddock can't be finished") {
     for _ in 0..heart_beats { app.animate() }
-    expect_squares_as_they_are(app, cells)
+    expect_squares_as_they_are(app, size)
     app.walk(direction)
   }
 
   // The last patch is back when its bite is taken back.
   app.undo()
-  expect_squares_as_they_are(app, cells)
+  expect_squares_as_they_are(app, size)
 }
 
 // Returns the game after each step that's refused, from each way that the rope can lie.
@@ -103,21 +67,8 @@ fn every_refusal(start: App) -> List<(App, Refusal, Direction)> {
   refusals
 }
 
-fn Scene.red_pixels(self) -> List<(Int, Int)> { @pixels_with(:alarm) }
-
-fn Scene.pixels_with(self, paint: Paint) -> List<(Int, Int)> {
-  var pixels = List<(Int, Int)>()
-  for y in 0..@picture.height {
-    for x in 0..@picture.width {
-      if @picture.at(x, y) == paint { pixels.push((x, y)) }
-    }
-  }
-
-  pixels
-}
-
 // Expects red to go most of the way around a rectangle, and to be nowhere else.
-fn Scene.expect_red_box(self, left: Int, top: Int, width: Int, height: Int) {
+fn Painting.expect_red_box(self, left: Int, top: Int, width: Int, height: Int) {
   margin = @field.square_size() / 3
   red = @red_pixels()
   expect red.all(((x, y)) => {
@@ -135,7 +86,7 @@ fn is_coiled_on(rope: Rope, post: Square) -> Bool {
 
 // Expects the white middle of a red rope to show all along `line`, except where the goat covers it,
 // or the beads on a coiled stake do.
-fn Scene.expect_whole_rope(self, line: [Point], rope: Rope) {
+fn Painting.expect_whole_rope(self, line: [Point], rope: Rope) {
   var middle = Picture.new(@picture.width, @picture.height / 2, :grass)
   for i in 1..line.size { middle.line(line[i - 1], line[i], 1, :rope) }
   middle.dot(@field.middle_of(rope.goat), 2 * @field.square_size(), :grass)
@@ -147,8 +98,8 @@ fn Scene.expect_whole_rope(self, line: [Point], rope: Rope) {
   }
 }
 
-fn expect_refusal_shown(app: App, refusal: Refusal, direction: Direction, cells: (Size, Size)) {
-  scene = Scene.new(app, cells)
+fn expect_refusal_shown(app: App, refusal: Refusal, direction: Direction, size: (Size, Size)) {
+  scene = Painting.new(app, size)
   (field, rope) = (scene.field, app.game.now.rope)
   match refusal {
     :in_the_way(:post | :pond) => {
@@ -182,7 +133,7 @@ fn expect_refusal_shown(app: App, refusal: Refusal, direction: Direction, cells:
       scene.expect_whole_rope(line, rope)
 
       // The red follows the rope, and reaches back to the stake.
-      var near_rope = Picture.new(cells.0, cells.1, :grass)
+      var near_rope = Picture.new(scene.picture.width, scene.picture.height / 2, :grass)
       for i in 1..line.size {
         near_rope.line(line[i - 1], line[i], field.square_size() / 2, :rope)
       }
@@ -209,22 +160,22 @@ fn start_of(paddock_index: PaddockIndex, is_finished: Bool) -> App {
 test "in every paddock, finished or not, what refused a step is in view and alone has red on it" {
   set_time_limit(120s)
   start = start_of(each(0..paddocks.size), is_finished: each(false, true))
-  cells = each(scene_sizes[..2])
-  expect Scene.new(start, cells).red_pixels().is_empty()
+  size = each(sizes_for_each_sprite[..2])
+  expect Painting.new(start, size).red_pixels().is_empty()
   for (refused, refusal, direction) in every_refusal(start) {
     // She leans on every other beat.
     var app = copy refused
-    expect_refusal_shown(app, refusal, direction, cells)
+    expect_refusal_shown(app, refusal, direction, size)
     app.animate()
-    expect_refusal_shown(app, refusal, direction, cells)
+    expect_refusal_shown(app, refusal, direction, size)
   }
 }
 
 test "on a screen too small for the paddock, the red is still in view" {
   start = start_of(each(0..paddocks.size), is_finished: each(false, true))
-  cells = each((40, 10), (20, 8))
+  size = each((40, 12), (20, 10))
   for (app, _, _) in every_refusal(start) {
-    expect not Scene.new(app, cells).red_pixels().is_empty()
+    expect not Painting.new(app, size).red_pixels().is_empty()
   }
 }
 
@@ -258,7 +209,7 @@ test "if a pond is in the way and the rope is too short as well, it's the pond t
   expect rope.goat == at(9, 4) and 585_000 <= app.game.slack() < 595_000
   expect rope.pulled_to(at(9, 3), paddock.posts).length() > paddock.reach()
 
-  expect_refusal_shown(app, :in_the_way(:pond), :up, (80, 22))
+  expect_refusal_shown(app, :in_the_way(:pond), :up, (80, 24))
   expect shows(app, at(5, 5), :rope) and not shows(app, at(5, 5), :white)
 }
 
@@ -274,7 +225,7 @@ test "a fence that's in the way turns red, and the rope stays as it was" {
 }
 
 test "only the piece of fence in front of her is marked, and with no colors gaps set it apart" {
-  picture = paint_scene(played(4, "UUUU"), 80, 22)
+  picture = Painting.new(played(4, "UUUU")).picture
 
   // She's on (4, 0), whose pixels are 25 to 30.
   marked = List.filled_by(80, x => x).filter(x => picture.at(x, 0) is :alarm | :white)
@@ -286,7 +237,7 @@ test "she's drawn facing the way that she last went sideways" {
   // The second pair of walks ends on clover.
   (walk, side) = each(("URU", 1), ("ULU", -1), ("URR", 1), ("RRRUL", -1))
   app = played(1, walk)
-  scene = Scene.new(app, each(scene_sizes))
+  scene = Painting.new(app, each(sizes_for_each_sprite))
   middle = scene.field.middle_of(app.game.now.rope.goat)
   (x, y, radius) = (nearest(middle.x), nearest(middle.y), scene.field.square_size() / 2)
 
@@ -352,13 +303,13 @@ test "the trophy doesn't hide the post or the pond that's in her way" {
 test "after the celebration, the trophy has one square to itself, however the rope lies" {
   var won = after_winning("")
   won.end_celebration()
-  cells = each(scene_sizes)
+  size = each(sizes_for_each_sprite)
   for (refused, _, _) in every_refusal(won) {
-    scene = Scene.new(refused, cells)
+    scene = Painting.new(refused, size)
     expect scene.pixels_of(:rope, at(11, 4)) > 0
 
     // But for the trophy, the scene is just the paddock, the refusal and the goat.
-    var bare = Picture.new(cells.0, cells.1, :hedge)
+    var bare = Picture.new(scene.picture.width, scene.picture.height / 2, :hedge)
     paint_paddock(edit bare, scene.field, refused)
     mark_refusal(edit bare, scene.field, refused)
     paint_goat(edit bare, scene.field, refused, refused.beat)
@@ -379,16 +330,16 @@ test "after the celebration, every post and pond can be seen" {
   var app = after_winning("")
   app.end_celebration()
   app.walk(:right)
-  expect_squares_as_they_are(app, each(scene_sizes))
+  expect_squares_as_they_are(app, each(sizes_for_each_sprite))
 }
 
 test "the trophy doesn't hide a rope that's too short, even on a small screen" {
   app = after_winning("RRRRRDDLLDDLLUUUURRRRDDLLDDD")
   expect app.game.is_finished() and app.is_straining()
-  expect not Scene.new(app, (20, 8)).red_pixels().is_empty()
+  expect not Painting.new(app, (20, 10)).red_pixels().is_empty()
 }
 
-fn Scene.is_on(self, sign: Sign, square: Square) -> Bool {
+fn Painting.is_on(self, sign: Sign, square: Square) -> Bool {
   (left, top, width, height) = @field.bounds_of(square)
   left <= sign.column < left + width and top - 1 <= 2 * sign.row < top + height
 }
@@ -398,7 +349,7 @@ data Drawn { direction: Direction, length: Int, is_lit: Bool }
 
 // Returns none if the square has no such arrow. A lit one is the dark that's closed in by the
 // hint's paint, and any other is that paint itself.
-fn Scene.drawn_on(self, square: Square) -> Drawn? {
+fn Painting.drawn_on(self, square: Square) -> Drawn? {
   if @picture.signs.any(sign => @is_on(sign, square)) { return none }
   (left, top, width, height) = @field.bounds_of(square)
   var bright = List<(Int, Int)>(), dark = List<(Int, Int)>()
@@ -450,7 +401,7 @@ fn is_arrow(widths: [Int]) -> Bool {
 }
 
 // Each square but the goat's has its earliest arrow, either drawn or as a character.
-fn Scene.expect_arrows(self, hint: Hint, goat: Square) {
+fn Painting.expect_arrows(self, hint: Hint, goat: Square) {
   all = hint.arrows()
   earliest = Set.of(all.map(arrow => arrow.square)).keys().filter(square => square != goat)
   signs = @picture.signs
@@ -474,7 +425,7 @@ fn Scene.expect_arrows(self, hint: Hint, goat: Square) {
 
 // A red rope that doubles back through a square can leave it no cell that's clear of the red, the
 // rope's white middle and the goat.
-fn Scene.is_filled(self, square: Square, goat: Picture) -> Bool {
+fn Painting.is_filled(self, square: Square, goat: Picture) -> Bool {
   (left, top, width, height) = @field.bounds_of(square)
   for row in top / 2..=(top + height - 1) / 2 {
     for x in left..left + width {
@@ -491,7 +442,7 @@ fn Scene.is_filled(self, square: Square, goat: Picture) -> Bool {
 
 // Expects a hint to leave the goat and the red in view, and most of the clover. Only in a square
 // that's filled may an arrow take a cell of the red.
-fn expect_little_hidden(app: App, plain: Scene, hinted: Scene) {
+fn expect_little_hidden(app: App, plain: Painting, hinted: Painting) {
   var seen = copy hinted.picture, goat = Picture.new(seen.width, seen.height / 2, :grass)
   paint_goat(edit goat, plain.field, app, app.beat)
   var both_poses = copy goat
@@ -528,7 +479,7 @@ fn expect_little_hidden(app: App, plain: Scene, hinted: Scene) {
 }
 
 // Expects a mark on each post that's to blame, which shows even with no colors, and no other mark.
-fn Scene.expect_marks(self, blamed: [Square]) {
+fn Painting.expect_marks(self, blamed: [Square]) {
   var shaded_cells = List.filled(blamed.size, 0)
   for y in 0..@picture.height {
     for x in 0..@picture.width {
@@ -552,13 +503,12 @@ fn Scene.expect_marks(self, blamed: [Square]) {
 // `plain` is the same game with no hint.
 fn expect_hint_shown(app: App, plain: App) {
   hint = app.hint else panic("there's clover left")
-  scene = Scene.new(app, (80, 22))
+  scene = Painting.new(app)
   scene.expect_arrows(hint, app.game.now.rope.goat)
   scene.expect_marks(hint.leg.posts_to_blame)
-  expect_little_hidden(app, Scene.new(plain, (80, 22)), scene)
+  expect_little_hidden(app, Painting.new(plain), scene)
 
-  // The bar and the key help take two rows of a terminal of 40 by 10.
-  small = Scene.new(app, (40, 8))
+  small = Painting.new(app, (40, 10))
   first = small.picture.signs[0]
   expect first.is_lit and small.is_on(first, hint.arrows()[0].square)
   expect 0 <= first.column < 40 and 0 <= first.row < 8
@@ -587,13 +537,13 @@ test "wherever she is, every arrow and mark shows, and none hides the goat, the 
 
 test "at any size, the arrows stay still while she tugs, steps back or chews" {
   (paddock_number, walk) = each((1, "RRRRR"), (1, "RRU"), (4, "UURRRRDDDD"), (8, "L"))
-  cells = each(scene_sizes)
+  size = each(sizes_for_each_sprite)
   var plain = played(paddock_number, walk), app = with_all_arrows(plain)
-  first = Scene.new(app, cells)
+  first = Painting.new(app, size)
   for _ in 0..=heart_beats {
-    scene = Scene.new(app, cells)
+    scene = Painting.new(app, size)
     scene.expect_arrows(app.hint else panic("there's clover left"), app.game.now.rope.goat)
-    expect_little_hidden(app, Scene.new(plain, cells), scene)
+    expect_little_hidden(app, Painting.new(plain, size), scene)
     expect scene.picture.signs == first.picture.signs
     expect scene.pixels_with(:hint) == first.pixels_with(:hint)
     app.animate()
@@ -602,7 +552,7 @@ test "at any size, the arrows stay still while she tugs, steps back or chews" {
 }
 
 test "at 200 by 55, the arrows are at least a third of a square long, and the first stands out" {
-  scene = Scene.new(played(4, "H"), (200, 53))
+  scene = Painting.new(played(4, "H"), (200, 55))
   for i, arrow in [
     (at(4, 2), Direction.up),
     (at(4, 1), Direction.up),
@@ -616,13 +566,13 @@ test "at 200 by 55, the arrows are at least a third of a square long, and the fi
 }
 
 // `plain` is the game with no hint. A square may be stretched, so it's measured along its arrow.
-fn expect_large_arrows(plain: App, cells: (Size, Size)) {
+fn expect_large_arrows(plain: App, size: (Size, Size)) {
   app = with_all_arrows(plain)
   (hint, now) = (app.hint else panic("there's clover left"), app.game.now)
-  scene = Scene.new(app, cells)
+  scene = Painting.new(app, size)
   scene.expect_arrows(hint, now.rope.goat)
   scene.expect_marks(hint.leg.posts_to_blame)
-  expect_little_hidden(app, Scene.new(plain, cells), scene)
+  expect_little_hidden(app, Painting.new(plain, size), scene)
 
   red = scene.red_pixels()
   for arrow in hint.arrows() {
@@ -650,9 +600,9 @@ test "from 160 by 48 up, an arrow is large even where the goat reaches into its 
     (9, "DLL"),
   )
 
-  // The bar and the help take two rows. The goat is widest in squares of 12, 18 and 27 pixels.
-  cells = each((160, 46), (160, 70), (240, 46), (200, 53), (240, 66), (240, 90), (360, 99))
-  expect_large_arrows(played(paddock_number, keys), cells)
+  // The goat is widest in squares of 12, 18 and 27 pixels.
+  size = each((160, 48), (160, 72), (240, 48), (200, 55), (240, 68), (240, 92), (360, 101))
+  expect_large_arrows(played(paddock_number, keys), size)
 }
 
 test "at any size from 160 by 48 up, after any walk, the arrows are large" (
@@ -664,12 +614,12 @@ test "at any size from 160 by 48 up, after any walk, the arrows are large" (
   var app = App.new(paddock_index)
   for direction in walk { app.walk(direction) }
   if app.game.is_finished() { return }
-  expect_large_arrows(app, (160 + Int(more_columns), 46 + Int(more_rows) / 4))
+  expect_large_arrows(app, (160 + Int(more_columns), 48 + Int(more_rows) / 4))
 }
 
 fn expect_marks_after(paddock_number: Int, keys: Str, blamed: [Square]) {
-  for cells in scene_sizes {
-    Scene.new(played(paddock_number, keys), cells).expect_marks(blamed)
+  for size in sizes_for_each_sprite {
+    Painting.new(played(paddock_number, keys), size).expect_marks(blamed)
   }
 }
 
@@ -790,9 +740,9 @@ test "with no colors, they stand apart at any size from 80 by 24 up" (seed: u64)
 test "beside a coiled post on a large screen, the arrows are still large" {
   set_time_limit(120s)
   apps = every_lie(played(5, "")).filter(app => app.game.now.rope.contacts.any(it => it.coils > 0))
-  cells = each((160, 46), (200, 53))
+  size = each((160, 48), (200, 55))
   for i in each(0..4)..apps.size by 40 {
-    if not apps[i].game.is_finished() { expect_large_arrows(apps[i], cells) }
+    if not apps[i].game.is_finished() { expect_large_arrows(apps[i], size) }
   }
 }
 
