@@ -1,6 +1,10 @@
 // What a terminal's colors look like.
-import colors
+import colors { ColorSupport }
 import extra/tui { Color }
+
+// What a terminal may have.
+pub const palettes: [ColorSupport; 4] = [:true_color, :ansi256, :ansi16, :no_color]
+pub const color_palettes: [ColorSupport; 3] = [palettes[0], palettes[1], palettes[2]]
 
 // The first 16, as xterm shows them.
 const basic_colors: [(u8, u8, u8); 16] = [

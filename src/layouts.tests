@@ -6,14 +6,10 @@ import ./rope { Rope }
 import ./solver { shortest_walk, shortest_wrong_walk }
 import ./walks { at, steps }
 
-fn solution(paddock: Paddock) -> List<Direction> {
-  shortest_walk(paddock) else panic("a paddock can't be finished")
-}
-
 test "every paddock can be finished" {
   paddock = paddocks[each(0..paddocks.size)]
   var game = Game.new(paddock)
-  for direction in solution(paddock) {
+  for direction in shortest_walk(paddock) {
     expect not game.is_finished()
     expect game.step(direction) is :walked | :ate
   }
@@ -26,7 +22,8 @@ test "every paddock has a few patches of clover" {
 }
 
 test "each paddock takes a few more steps than the last" {
-  expect paddocks.map(paddock => solution(paddock).size) == [6, 8, 11, 16, 19, 26, 29, 33, 37, 42]
+  expect paddocks.map(paddock => shortest_walk(paddock).size)
+    == [6, 8, 11, 16, 19, 26, 29, 33, 37, 42]
 }
 
 // Going a long way around would use up any rope, so a wrong way only counts if a child might try
@@ -35,7 +32,7 @@ const tempting_detour = 4
 
 // Returns a walk that's nearly as short as the right one, but passes a post on the wrong side.
 fn tempting_wrong_walk(paddock: Paddock, patch: Square) -> List<Direction>? {
-  right_walk = solution(Paddock { ..paddock, clover: [patch] })
+  right_walk = shortest_walk(Paddock { ..paddock, clover: [patch] })
   shortest_wrong_walk(paddock, patch, right_walk.size + tempting_detour)
 }
 

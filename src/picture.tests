@@ -1,4 +1,4 @@
-import ./eye { are_distinct, chroma, difference, is_red }
+import ./eye { are_distinct, chroma, color_palettes, difference, is_red }
 
 fn shown(picture: Picture, palette: ColorSupport) -> Frame {
   var frame = Frame.new((picture.width, picture.height / 2))
@@ -36,7 +36,7 @@ fn color_shown(paint: Paint, palette: ColorSupport) -> Color {
 }
 
 test "with any number of colors, the alarm is red, and no other paint looks like it" {
-  palette = each(ColorSupport.true_color, :ansi256, :ansi16)
+  palette = each(color_palettes)
   paint = each(Paint.all)
   color = color_shown(paint, palette)
   expect is_red(color) == (paint == :alarm)
@@ -44,7 +44,7 @@ test "with any number of colors, the alarm is red, and no other paint looks like
 }
 
 test "with any number of colors, what's in the paddock stands out from the grass" {
-  palette = each(ColorSupport.true_color, :ansi256, :ansi16)
+  palette = each(color_palettes)
   grass = color_shown(each(Paint.grass, :pale_grass), palette)
   paint = each(Paint.water, :bark, :wood, :iron, :rope, :leaf, :pink, :hint, :blame, :white)
   expect are_distinct(color_shown(paint, palette), grass)
@@ -66,7 +66,7 @@ test "with no colors, the grass and the water are blank, and what's on them isn'
 }
 
 test "with any number of colors, a hint doesn't look like rope or clover" {
-  palette = each(ColorSupport.true_color, :ansi256, :ansi16)
+  palette = each(color_palettes)
   hint = color_shown(each(Paint.hint, :blame), palette)
   other = color_shown(each(Paint.rope, :leaf, :water, :bark, :wood, :white, :black), palette)
   expect are_distinct(hint, other)

@@ -44,19 +44,33 @@ pub fn every_lie(start: App) -> List<App> {
   apps
 }
 
+// Returns the fifth paddock with each rope that has a coil. It has the most of them.
+pub fn every_coiled_lie() -> List<App> {
+  every_lie(played(5, "")).filter(app => app.game.now.rope.contacts.any(it => it.coils > 0))
+}
+
+// Returns the game after each step that's refused where she stands.
+fn refusals_of(app: App) -> List<App> {
+  Direction.all.filter_map(direction => {
+    var refused = copy app
+    refused.walk(direction)
+    if refused.mood is :stopped(_, _) { refused } else { none }
+  })
+}
+
+// Returns the game after each step that's refused, from each way that the rope can lie.
+pub fn every_refusal(start: App) -> List<App> { every_lie(start).flat_map(refusals_of) }
+
 // Returns the game as it is, and after each step that's refused there, in both of her poses. Each
 // comes with a hint too.
 pub fn every_look(start: App) -> List<App> {
   var apps = List<App>()
   for app in [start, with_all_arrows(start)] {
     apps.push(app)
-    for direction in Direction.all {
-      var refused = copy app
-      refused.walk(direction)
-      if refused.mood is not :stopped(_, _) { continue }
-      apps.push(refused)
-      refused.animate()
-      apps.push(refused)
+    for refused in refusals_of(app) {
+      var next_pose = copy refused
+      next_pose.animate()
+      apps.append([refused, next_pose])
     }
   }
 

@@ -1,10 +1,11 @@
 import colors { ColorSupport }
 import random
 import ./app { App }
+import ./eye { color_palettes, palettes }
 import ./grid { one_square }
 import ./layouts { paddocks }
-import ./plays { every_lie, every_look, play, played }
-import ./screen { Screen }
+import ./plays { every_coiled_lie, every_lie, every_look, play, played }
+import ./screen { Screen, random_size }
 import ./walks { at }
 
 test "with no colors, the post that holds the rope can be told from it, and the rope is above it" {
@@ -23,8 +24,6 @@ test "with no colors, the stake and the posts stand apart from a red rope that g
   expect app.is_straining() and app.game.now.rope.goat == at(9, 2)
   expect Screen.new(app, (80, 24)).shows_post(each(at(2, 3), at(5, 3), at(8, 3)))
 }
-
-const palettes: [ColorSupport; 4] = [:true_color, :ansi256, :ansi16, :no_color]
 
 // Lists the coils that can be counted on the screen, as in "2 on (5, 5)".
 fn coils_shown(app: App, size: (Size, Size), palette: ColorSupport) -> Text {
@@ -100,16 +99,15 @@ test "however the rope lies, the coils that can be counted are the ones that it 
   // The fifth paddock has over a thousand, so each run takes a share. The three palettes with
   // colors show the same picture, so they take turns.
   for i in each(0..4)..apps.size by 4 {
-    for palette in [palettes[i % 3], :no_color] { expect_coils_counted(apps[i], (80, 24), palette) }
+    for palette in [color_palettes[i % 3], :no_color] {
+      expect_coils_counted(apps[i], (80, 24), palette)
+    }
   }
 }
 
 test "the coils can be counted at any size from 80 by 24 up" (seed: u64) {
   set_time_limit(120s)
   var rng = random.new(seed)
-  coiled =
-    every_lie(played(5, "")).filter(app => app.game.now.rope.contacts.any(it => it.coils > 0))
-  across = 80 + rng.below(180)
-  size = (across, 24 + rng.below(across / 3 - 20))
+  (coiled, size) = (every_coiled_lie(), random_size(edit rng))
   expect_coils_counted(coiled[rng.below(coiled.size)], size, palettes[rng.below(4)])
 }

@@ -1,6 +1,7 @@
+import ./app { App }
 import ./layouts { paddocks }
+import ./plays { every_lie }
 import ./real_rope { Route }
-import ./solver { every_rope }
 
 fn distance_to_stretch(point: Point, from: Point, to: Point) -> F64 {
   (dx, dy) = (to.x - from.x, to.y - from.y)
@@ -11,8 +12,10 @@ fn distance_to_stretch(point: Point, from: Point, to: Point) -> F64 {
 }
 
 test "in every paddock, the rope is drawn on the right side of each post, and clear of it" {
-  paddock = paddocks[each(0..paddocks.size)]
-  for rope in every_rope(paddock) {
+  start = App.new(each(0..paddocks.size))
+  paddock = start.game.paddock
+  for app in every_lie(start) {
+    rope = app.game.now.rope
     line = trace_rope(rope, paddock.posts)
     var route = Route.new(rope.stake, paddock.posts)
     for i in 1..line.size {
@@ -28,9 +31,11 @@ test "in every paddock, the rope is drawn on the right side of each post, and cl
 }
 
 test "in a picture of any size, the rope is still on the right side of each post" {
-  paddock = paddocks[each(0..paddocks.size)]
+  start = App.new(each(0..paddocks.size))
+  paddock = start.game.paddock
   (width, height) = each((80, 44), (87, 48), (100, 56), (151, 72), (160, 92), (200, 106))
-  for rope in every_rope(paddock) {
+  for app in every_lie(start) {
+    rope = app.game.now.rope
     field = Field.fit(width, height, rope.goat)
     (origin, far) = (field.locate(Point { x: 0.0, y: 0.0 }), field.locate(Point { x: 1.0, y: 1.0 }))
     var route = Route.new(rope.stake, paddock.posts)

@@ -6,10 +6,10 @@ import ./layouts { paddocks }
 import ./painting { Painting, shows, sizes_for_each_sprite }
 import ./picture { Sign, nearest }
 import ./player { Player, arrows }
-import ./plays { every_lie, every_look, played, with_all_arrows }
+import ./plays { every_coiled_lie, every_lie, every_look, every_refusal, played, with_all_arrows }
 import ./rope { Rope }
 import ./rope_line { trace_rope }
-import ./screen { Look, Screen }
+import ./screen { Look, Screen, random_size }
 import ./solver { shortest_walk }
 import ./walks { at, tenth_solution }
 
@@ -37,7 +37,7 @@ fn expect_squares_as_they_are(app: App, size: (Size, Size)) {
 test "all through each paddock, the goat, posts, ponds and clover show just where they are" {
   var app = App.new(each(0..paddocks.size))
   size = each(sizes_for_each_sprite)
-  for direction in shortest_walk(app.game.paddock) else panic("a paddock can't be finished") {
+  for direction in shortest_walk(app.game.paddock) {
     for _ in 0..heart_beats { app.animate() }
     expect_squares_as_they_are(app, size)
     app.walk(direction)
@@ -46,25 +46,6 @@ test "all through each paddock, the goat, posts, ponds and clover show just wher
   // The last patch is back when its bite is taken back.
   app.undo()
   expect_squares_as_they_are(app, size)
-}
-
-// Returns the game after each step that's refused, from each way that the rope can lie.
-fn every_refusal(start: App) -> List<(App, Refusal, Direction)> {
-  var refusals = List<(App, Refusal, Direction)>()
-  var seen = Set.of([start.game.now.rope]), waiting: List<App> = [start]
-  while waiting.pop() is some(before) {
-    for direction in Direction.all {
-      var app = copy before
-      app.walk(direction)
-      if app.mood is :stopped(refusal, _) {
-        refusals.push((app, refusal, direction))
-      } else if seen.add(app.game.now.rope) {
-        waiting.push(app)
-      }
-    }
-  }
-
-  refusals
 }
 
 // Expects red to go most of the way around a rectangle, and to be nowhere else.
@@ -98,7 +79,8 @@ fn Painting.expect_whole_rope(self, line: [Point], rope: Rope) {
   }
 }
 
-fn expect_refusal_shown(app: App, refusal: Refusal, direction: Direction, size: (Size, Size)) {
+fn expect_refusal_shown(app: App, size: (Size, Size)) {
+  :stopped(refusal, direction) = app.mood else panic("the step was taken")
   scene = Painting.new(app, size)
   (field, rope) = (scene.field, app.game.now.rope)
   match refusal {
@@ -150,8 +132,7 @@ fn expect_refusal_shown(app: App, refusal: Refusal, direction: Direction, size: 
 fn start_of(paddock_index: PaddockIndex, is_finished: Bool) -> App {
   var app = App.new(paddock_index)
   if is_finished {
-    walk = shortest_walk(app.game.paddock) else panic("a paddock can't be finished")
-    for direction in walk { app.walk(direction) }
+    for direction in shortest_walk(app.game.paddock) { app.walk(direction) }
   }
 
   app
@@ -162,21 +143,19 @@ test "in every paddock, finished or not, what refused a step is in view and alon
   start = start_of(each(0..paddocks.size), is_finished: each(false, true))
   size = each(sizes_for_each_sprite[..2])
   expect Painting.new(start, size).red_pixels().is_empty()
-  for (refused, refusal, direction) in every_refusal(start) {
+  for refused in every_refusal(start) {
     // She leans on every other beat.
     var app = copy refused
-    expect_refusal_shown(app, refusal, direction, size)
+    expect_refusal_shown(app, size)
     app.animate()
-    expect_refusal_shown(app, refusal, direction, size)
+    expect_refusal_shown(app, size)
   }
 }
 
 test "on a screen too small for the paddock, the red is still in view" {
   start = start_of(each(0..paddocks.size), is_finished: each(false, true))
   size = each((40, 12), (20, 10))
-  for (app, _, _) in every_refusal(start) {
-    expect not Painting.new(app, size).red_pixels().is_empty()
-  }
+  for app in every_refusal(start) { expect not Painting.new(app, size).red_pixels().is_empty() }
 }
 
 // In the first paddock the stake is at (4, 3), and the goat starts at (5, 3).
@@ -209,7 +188,8 @@ test "if a pond is in the way and the rope is too short as well, it's the pond t
   expect rope.goat == at(9, 4) and 585_000 <= app.game.slack() < 595_000
   expect rope.pulled_to(at(9, 3), paddock.posts).length() > paddock.reach()
 
-  expect_refusal_shown(app, :in_the_way(:pond), :up, (80, 24))
+  expect app.mood == :stopped(:in_the_way(:pond), :up)
+  expect_refusal_shown(app, (80, 24))
   expect shows(app, at(5, 5), :rope) and not shows(app, at(5, 5), :white)
 }
 
@@ -304,7 +284,7 @@ test "after the celebration, the trophy has one square to itself, however the ro
   var won = after_winning("")
   won.end_celebration()
   size = each(sizes_for_each_sprite)
-  for (refused, _, _) in every_refusal(won) {
+  for refused in every_refusal(won) {
     scene = Painting.new(refused, size)
     expect scene.pixels_of(:rope, at(11, 4)) > 0
 
@@ -733,13 +713,13 @@ test "with no colors, they stand apart at any size from 80 by 24 up" (seed: u64)
   set_time_limit(120s)
   var rng = random.new(seed)
   apps = every_lie(played(if rng.below(2) == 0 { 5 } else { 1 + rng.below(paddocks.size) }, ""))
-  across = 80 + rng.below(180)
-  expect_all_apart(apps[rng.below(apps.size)], (across, 24 + rng.below(across / 3 - 20)))
+  size = random_size(edit rng)
+  expect_all_apart(apps[rng.below(apps.size)], size)
 }
 
 test "beside a coiled post on a large screen, the arrows are still large" {
   set_time_limit(120s)
-  apps = every_lie(played(5, "")).filter(app => app.game.now.rope.contacts.any(it => it.coils > 0))
+  apps = every_coiled_lie()
   size = each((160, 48), (200, 55))
   for i in each(0..4)..apps.size by 40 {
     if not apps[i].game.is_finished() { expect_large_arrows(apps[i], size) }

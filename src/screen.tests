@@ -1,5 +1,6 @@
 // Reads the paddock back from what a terminal shows, as a child would see it.
 import colors { ColorSupport }
+import random
 import extra/term_ui as ui
 import extra/tui { Color, Style }
 import ./app { App }
@@ -8,6 +9,12 @@ import ./field { Field }
 import ./grid { Square }
 import ./picture { Paint, Point, nearest }
 import ./view
+
+// Returns the size of a terminal, from 80 by 24 up.
+pub fn random_size(edit rng: random.Rng) -> (Size, Size) {
+  across = 80 + rng.below(180)
+  (across, 24 + rng.below(across / 3 - 20))
+}
 
 // What half of a cell looks like. `ink` is a block with no colors, and `thin` is the lines of a
 // character, which can be told from a block even where the two are side by side.

@@ -1,7 +1,7 @@
 import random
 import extra/tui { Frame, Run }
 import ./app { PaddockIndex }
-import ./eye { are_distinct, is_red }
+import ./eye { are_distinct, color_palettes, is_red, palettes }
 import ./grid { Direction }
 import ./player { Player, arrow_key, arrows, backspace }
 import ./plays { played }
@@ -130,7 +130,7 @@ test "the bar shrinks as she walks away, and grows as she walks back" {
 }
 
 test "with any number of colors, the bar stands out from what's behind it" {
-  var player = Player { ..Player.new(), palette: each(ColorSupport.true_color, :ansi256, :ansi16) }
+  var player = Player { ..Player.new(), palette: each(color_palettes) }
   bar = player.press(arrows(each("", "DRRRR"))).runs()[0]
   expect bar.any(run => run.text.contains("█"))
   expect bar.all(run => are_distinct(run.style.color, run.style.background))
@@ -161,7 +161,7 @@ test "if a pond is in the way and the rope is too short as well, the bar and the
 test "with any number of colors, each refusal puts red on the screen, and Backspace clears it" {
   // In the second paddock, these meet the stake, a pond, the fence and the end of the rope.
   (walk, is_too_short) = each(("L", false), ("RR", false), ("UUUU", false), ("DDRRRRR", true))
-  var player = Player { ..Player.new(), palette: each(ColorSupport.true_color, :ansi256, :ansi16) }
+  var player = Player { ..Player.new(), palette: each(color_palettes) }
   rows = player.press("n" + arrows(walk)).runs()
   expect has_red(rows[1..]) and has_red(rows[..1]) == is_too_short
   expect not has_red(player.press(backspace).runs())
@@ -188,8 +188,6 @@ fn arrows_on(frame: Frame) -> Text {
 
   found.join(" ")
 }
-
-const palettes: [ColorSupport; 4] = [:true_color, :ansi256, :ansi16, :no_color]
 
 test "with any number of colors, H puts arrows on the squares that they lead to" {
   (paddock_number, walk, keys, expected) = each(
@@ -260,7 +258,7 @@ test "each finished paddock leads to the next, and the last one stays" {
   for index, paddock in paddocks {
     expect player.app.paddock_index == index
       and player.dots_after("") == "●".repeat(index) + "[○]" + "○".repeat(9 - index)
-    walk = shortest_walk(paddock) else panic("a paddock can't be finished")
+    walk = shortest_walk(paddock)
     player.press(walk.map(arrow_key).join(""))
     expect player.app.game.is_finished()
     player.session.advance(celebration_time)
