@@ -5,9 +5,15 @@ import ./game { Position }
 import ./grid { Direction, Square }
 import ./hint { Arrow, Hint }
 import ./picture { Picture, Sign }
+import ./rect { Rect }
 
 // An arrow that's drawn around the pixel at (x, y), and goes `radius` pixels each way from it.
 data Drawing { x: Int, y: Int, radius: Int }
+
+// Returns the pixels that the arrow spans, and this many more on each side.
+fn Drawing.with_margin(self, margin: Int) -> Rect {
+  Rect { left: @x, top: @y, width: 1, height: 1 }.grown(@radius + margin, @radius + margin)
+}
 
 table glyph(direction: Direction) -> Str {
   :up    => "↑"
@@ -44,30 +50,30 @@ pub fn paint_arrows(
 fn best_drawing(field: Field, square: Square, is_lit: Bool, front: Picture) -> Drawing? {
   if not field.has_large_squares() { return none }
   size = field.square_size()
-  (left, top, width, height) = field.bounds_of(square)
+  bounds = field.bounds_of(square)
+  (middle_x, middle_y) = (bounds.left + bounds.width / 2, bounds.top + bounds.height / 2)
 
   // It needs a rim of plate inside the square, and a lit plate needs a dark edge beyond that.
   clearance = if is_lit { 2 } else { 1 }
   for radius in reverse size / 6..=(size + 2) / 4 {
     var drawings = List<Drawing>()
-    for y in top + radius + 1..top + height - radius - 1 {
-      for x in left + radius + 1..left + width - radius - 1 {
-        drawings.push(Drawing { x, y, radius })
-      }
+    middles = bounds.grown(-radius - 1, -radius - 1)
+    for y in middles.top..middles.bottom() {
+      for x in middles.left..middles.right() { drawings.push(Drawing { x, y, radius }) }
     }
 
-    drawings.sort_by(it => (it.x - left - width / 2).pow(2) + (it.y - top - height / 2).pow(2))
+    drawings.sort_by(it => (it.x - middle_x).pow(2) + (it.y - middle_y).pow(2))
     for drawing in drawings {
-      if is_free_around(front, drawing.x, drawing.y, radius + clearance) { return drawing }
+      if is_all_free(front, drawing.with_margin(clearance)) { return drawing }
     }
   }
 
   none
 }
 
-fn is_free_around(front: Picture, middle_x: Int, middle_y: Int, radius: Int) -> Bool {
-  for y in middle_y - radius..=middle_y + radius {
-    for x in middle_x - radius..=middle_x + radius {
+fn is_all_free(front: Picture, area: Rect) -> Bool {
+  for y in area.top..area.bottom() {
+    for x in area.left..area.right() {
       if not is_free(front, x, y) { return false }
     }
   }
@@ -84,22 +90,20 @@ fn paint_drawing(
   is_lit: Bool,
   front: Picture,
 ) {
-  Drawing { x: middle_x, y: middle_y, radius } = drawing
-  reach = radius + field.square_size() / large_square_size * if is_lit { 2 } else { 1 }
-  (left, top, width, height) = field.bounds_of(arrow.square)
-  for y in max(middle_y - reach, top)..min(middle_y + reach + 1, top + height) {
-    for x in max(middle_x - reach, left)..min(middle_x + reach + 1, left + width) {
-      paint_plate_pixel(edit picture, x, y, is_lit, front)
-    }
+  margin = field.square_size() / large_square_size * if is_lit { 2 } else { 1 }
+  plate = drawing.with_margin(margin).within(field.bounds_of(arrow.square))
+  for y in plate.top..plate.bottom() {
+    for x in plate.left..plate.right() { paint_plate_pixel(edit picture, x, y, is_lit, front) }
   }
 
   // The back half is the shaft, and the front half is the head.
+  Drawing { x: middle_x, y: middle_y, radius } = drawing
   (dx, dy) = (arrow.direction.dx, arrow.direction.dy)
   for along in -radius..=radius {
     half_width = if along < 0 { radius / 3 } else { radius - along }
     for across in -half_width..=half_width {
       (x, y) = (middle_x + along * dx + across * dy, middle_y + along * dy + across * dx)
-      picture.fill(x, y, 1, 1, if is_lit { :black } else { :hint })
+      picture.set(x, y, if is_lit { :black } else { :hint })
     }
   }
 }
@@ -109,10 +113,10 @@ fn paint_drawing(
 // free inside the square, it's one that's half inside, and as a last resort one on the rope's red
 // edge.
 fn best_cell(picture: Picture, field: Field, square: Square, front: Picture) -> (Int, Int)? {
-  (left, top, width, height) = field.bounds_of(square)
+  bounds = field.bounds_of(square)
   var cells = List<(Int, Int)>()
-  for row in top.floor_div(2)..(top + height).ceil_div(2) {
-    for x in left..left + width {
+  for row in bounds.top.floor_div(2)..bounds.bottom().ceil_div(2) {
+    for x in bounds.left..bounds.right() {
       if [2 * row, 2 * row + 1].all(y => front.get(x, y) is some(:grass | :alarm)) {
         cells.push((x, row))
       }
@@ -122,7 +126,7 @@ fn best_cell(picture: Picture, field: Field, square: Square, front: Picture) -> 
   middle = field.middle_of(square)
   cells.min_by(((column, row)) => {
     hides_red = not is_free(front, column, 2 * row) or not is_free(front, column, 2 * row + 1)
-    is_half_out = 2 * row < top or 2 * row + 2 > top + height
+    is_half_out = 2 * row < bounds.top or 2 * row + 2 > bounds.bottom()
     distance = (F64(column) + 0.5 - middle.x).hypot(F64(2 * row + 1) - middle.y)
     (hides_red, is_half_out, crowding(picture, front, column, row), distance)
   })
@@ -157,10 +161,10 @@ fn paint_plate(
     field.square_size() / 4 + if is_lit { 1 } else { 0 }
   }
 
-  (left, top, width, height) = field.bounds_of(square)
+  bounds = field.bounds_of(square)
   for y in 2 * sign.row + 1 - margin..2 * sign.row + 1 + margin {
-    for x in max(sign.column - margin, left)..min(sign.column + 1 + margin, left + width) {
-      is_inside = top <= y < top + height or y / 2 == sign.row
+    for x in max(sign.column - margin, bounds.left)..min(sign.column + 1 + margin, bounds.right()) {
+      is_inside = bounds.top <= y < bounds.bottom() or y / 2 == sign.row
       if is_inside { paint_plate_pixel(edit picture, x, y, is_lit, front) }
     }
   }
@@ -170,7 +174,7 @@ fn paint_plate(
 fn paint_plate_pixel(edit picture: Picture, x: Int, y: Int, is_lit: Bool, front: Picture) {
   if not is_free(front, x, y) { return }
   is_clear = Direction.all.all(side => front.get(x + side.dx, y + side.dy) is none | some(:grass))
-  picture.fill(x, y, 1, 1, if is_lit and is_clear { :hint } else { :black })
+  picture.set(x, y, if is_lit and is_clear { :hint } else { :black })
 }
 
 fn is_free(front: Picture, x: Int, y: Int) -> Bool { front.get(x, y) == :grass }

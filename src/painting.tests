@@ -3,6 +3,7 @@ import ./app { App }
 import ./field { Field }
 import ./grid { Square }
 import ./picture { Paint, Picture }
+import ./rect { Rect }
 import ./scene { paint_scene }
 
 // A scene that's painted in color, and where its squares are.
@@ -17,26 +18,32 @@ pub fn Painting.new(app: App, size: (Size, Size) = (80, 24)) -> Painting {
 // These have the small sprites, the large ones, and the large ones doubled.
 pub const sizes_for_each_sprite: [(Size, Size); 3] = [(80, 24), (130, 40), (250, 70)]
 
+// The tests work these two out for themselves, so that a slip in Rect's methods would show.
+pub fn is_in(area: Rect, x: Int, y: Int) -> Bool {
+  0 <= x - area.left < area.width and 0 <= y - area.top < area.height
+}
+
+pub fn pixels_in(area: Rect) -> List<(Int, Int)> {
+  List.filled_by(
+    area.width * area.height,
+    i => (area.left + i % area.width, area.top + i / area.width),
+  )
+}
+
 // Returns whether any pixel of a square has this paint, on a terminal of 80 by 24.
 pub fn shows(app: App, square: Square, paint: Paint) -> Bool {
   Painting { picture, field } = Painting.new(app)
-  (left, top, width, height) = field.bounds_of(square)
-  for y in top..top + height {
-    for x in left..left + width {
-      if picture.at(x, y) == paint { return true }
-    }
-  }
-
-  false
+  pixels_in(field.bounds_of(square)).any(((x, y)) => picture.at(x, y) == paint)
 }
 
 // Counts a paint in a square. This leaves out its rim, since a goat is wider than her square.
 pub fn Painting.pixels_of(self, paint: Paint, square: Square) -> Int {
-  (left, top, width, height) = @field.bounds_of(square)
+  bounds = @field.bounds_of(square)
+  (rim_x, rim_y) = (bounds.width / 4, bounds.height / 4)
   var count = 0
-  for y in top + height / 4..top + height - height / 4 {
-    for x in left + width / 4..left + width - width / 4 {
-      if @picture.at(x, y) == paint { count += 1 }
+  for y in rim_y..bounds.height - rim_y {
+    for x in rim_x..bounds.width - rim_x {
+      if @picture.at(bounds.left + x, bounds.top + y) == paint { count += 1 }
     }
   }
 

@@ -1,6 +1,7 @@
 // A picture made of colored pixels, two to each cell of the terminal.
 import colors { ColorSupport }
 import extra/tui { Color, Frame, Style }
+import ./rect { Rect }
 
 // `indexed` is for a terminal with 256 colors, where the nearest to grass would be gray, and
 // `basic` for one with 16. One with none shows just the paints that are ink, and `blame` as
@@ -74,39 +75,36 @@ pub fn Picture.get(self, x: Int, y: Int) -> Paint? {
 }
 
 // Like everything that paints, this leaves out whatever is off the picture.
-pub fn Picture.fill(edit self, left: Int, top: Int, width: Int, height: Int, paint: Paint) {
-  for y in max(top, 0)..min(top + height, @height) {
-    for x in max(left, 0)..min(left + width, @width) { @pixels[y * @width + x] = paint }
+pub fn Picture.set(edit self, x: Int, y: Int, paint: Paint) {
+  if 0 <= x < @width and 0 <= y < @height { @pixels[y * @width + x] = paint }
+}
+
+pub fn Picture.fill(edit self, area: Rect, paint: Paint) {
+  for y in max(area.top, 0)..min(area.bottom(), @height) {
+    for x in max(area.left, 0)..min(area.right(), @width) { @pixels[y * @width + x] = paint }
   }
 }
 
 // Paints just the border of a rectangle.
-pub fn Picture.box(
-  edit self,
-  left: Int,
-  top: Int,
-  width: Int,
-  height: Int,
-  thickness: Int,
-  paint: Paint,
-) {
-  @fill(left, top, width, thickness, paint)
-  @fill(left, top + height - thickness, width, thickness, paint)
-  @fill(left, top, thickness, height, paint)
-  @fill(left + width - thickness, top, thickness, height, paint)
+pub fn Picture.box(edit self, area: Rect, thickness: Int, paint: Paint) {
+  @fill(Rect { ..area, height: thickness }, paint)
+  @fill(Rect { ..area, top: area.bottom() - thickness, height: thickness }, paint)
+  @fill(Rect { ..area, width: thickness }, paint)
+  @fill(Rect { ..area, left: area.right() - thickness, width: thickness }, paint)
 }
 
 // Paints a square of pixels as nearly around `middle` as it can.
 pub fn Picture.dot(edit self, middle: Point, size: Int, paint: Paint) {
   half = F64(size) / 2.0
-  @fill(nearest(middle.x - half), nearest(middle.y - half), size, size, paint)
+  (left, top) = (nearest(middle.x - half), nearest(middle.y - half))
+  @fill(Rect { left, top, width: size, height: size }, paint)
 }
 
 pub fn Picture.disc(edit self, middle: Point, radius: F64, paint: Paint) {
   for y in nearest(middle.y - radius)..nearest(middle.y + radius) {
     for x in nearest(middle.x - radius)..nearest(middle.x + radius) {
       distance = (F64(x) + 0.5 - middle.x).hypot(F64(y) + 0.5 - middle.y)
-      if distance <= radius { @fill(x, y, 1, 1, paint) }
+      if distance <= radius { @set(x, y, paint) }
     }
   }
 }

@@ -24,7 +24,7 @@ test "a disc is round" {
 
 test "a cell shows its two pixels in the colors that the terminal has" {
   var picture = Picture.new(1, 1, :grass)
-  picture.fill(0, 0, 1, 1, :water)
+  picture.set(0, 0, :water)
   [[run]] = shown(picture, :ansi16).runs() else panic("there's one cell")
   expect run.text == "▀" and run.style == Style { color: :blue, background: :green }
 }

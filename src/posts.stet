@@ -3,6 +3,7 @@
 import ./field { Field }
 import ./grid { Square }
 import ./picture { Paint, Picture, Point, Symbol, nearest }
+import ./rect { Rect }
 import ./rope { Rope }
 
 // As a share of a square.
@@ -63,7 +64,7 @@ pub fn paint_beads(edit picture: Picture, field: Field, rope: Rope, post: Square
     picture.dot(middle, 2 * half - 2, :black)
     for (across, down) in places {
       (left, top) = (x - 1 - size + across * (size + 2), y - 1 - size + down * (size + 2))
-      picture.fill(left, top, size, size, :rope)
+      picture.fill(Rect { left, top, width: size, height: size }, :rope)
     }
   } else if not places.is_empty() {
     // With 16 colors, wood would look like more beads.
@@ -92,6 +93,7 @@ fn tray_half(field: Field) -> Int { bead_size(field) + 3 }
 // Fills a square but for its corners.
 fn fill_tray(edit picture: Picture, middle: Point, half: Int, paint: Paint) {
   (left, top) = (nearest(middle.x) - half, nearest(middle.y) - half)
-  picture.fill(left, top + 1, 2 * half, 2 * half - 2, paint)
-  picture.fill(left + 1, top, 2 * half - 2, 2 * half, paint)
+  tray = Rect { left, top, width: 2 * half, height: 2 * half }
+  picture.fill(tray.grown(0, -1), paint)
+  picture.fill(tray.grown(-1, 0), paint)
 }

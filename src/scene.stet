@@ -7,6 +7,7 @@ import ./grid { Direction, Square, columns, rows }
 import ./paddock { Paddock }
 import ./picture { Paint, Picture, Point }
 import ./posts { paint_beads, paint_post, set_post_apart }
+import ./rect { Rect }
 import ./rope_line { circle_around, place_rope }
 import ./sprites
 
@@ -88,17 +89,18 @@ fn mark_refusal(edit picture: Picture, field: Field, app: App) {
 
 fn paint_fence(edit picture: Picture, field: Field) {
   thickness = field.fence_thickness
-  (left, top) = (field.left - thickness, field.top - thickness)
-  (width, height) = (field.width + 2 * thickness, field.height + 2 * thickness)
-  picture.fill(left, top, width, height, :wood)
+  fence = field.inside.grown(thickness, thickness)
+  picture.fill(fence, :wood)
 
   // The grass will cover all of these but their ends, which are the fence's uprights.
   for x in 1..columns {
-    picture.fill(left + (width - thickness) * x / columns, top, thickness, height, :bark)
+    left = fence.left + (fence.width - thickness) * x / columns
+    picture.fill(Rect { ..fence, left, width: thickness }, :bark)
   }
 
   for y in 1..rows {
-    picture.fill(left, top + (height - thickness) * y / rows, width, thickness, :bark)
+    top = fence.top + (fence.height - thickness) * y / rows
+    picture.fill(Rect { ..fence, top, height: thickness }, :bark)
   }
 }
 
@@ -109,14 +111,17 @@ fn paint_ground(edit picture: Picture, field: Field, paddock: Paddock) {
 }
 
 fn paint_square(edit picture: Picture, field: Field, paddock: Paddock, square: Square) {
-  (left, top, width, height) = field.bounds_of(square)
+  bounds = field.bounds_of(square)
   if paddock.ponds.has(square) {
-    picture.fill(left, top, width, height, :water)
-    picture.fill(left + width / 6, top + height / 4, width / 3, 1, :ripple)
-    picture.fill(left + width / 2, top + height * 3 / 4, width / 3, 1, :ripple)
+    picture.fill(bounds, :water)
+    for (sixths_across, quarters_down) in [(1, 1), (3, 3)] {
+      left = bounds.left + bounds.width * sixths_across / 6
+      top = bounds.top + bounds.height * quarters_down / 4
+      picture.fill(Rect { left, top, width: bounds.width / 3, height: 1 }, :ripple)
+    }
   } else {
     grass: Paint = if (square.x + square.y) % 2 == 0 { :grass } else { :pale_grass }
-    picture.fill(left, top, width, height, grass)
+    picture.fill(bounds, grass)
   }
 }
 
@@ -144,15 +149,15 @@ fn set_apart(edit picture: Picture, field: Field, app: App) {
 
   var goat = Picture.new(picture.width, picture.height / 2, :grass)
   paint_goat(edit goat, field, app, app.beat)
-  for y in field.top..field.top + field.height {
-    for x in field.left..field.left + field.width {
+  for y in field.inside.top..field.inside.bottom() {
+    for x in field.inside.left..field.inside.right() {
       is_cut = match picture.get(x, y) {
         some(:rope | :bark | :wood | :iron) => true
         some(:white | :alarm) => app.is_straining()
         else => false
       }
 
-      if is_cut and is_beside(goat, x, y) { picture.fill(x, y, 1, 1, :black) }
+      if is_cut and is_beside(goat, x, y) { picture.set(x, y, :black) }
     }
   }
 }
@@ -177,7 +182,7 @@ fn mark_rope(edit picture: Picture, field: Field, game: Game) {
 // Puts a box around the square that the goat bumped into, or around that piece of the fence.
 fn mark_obstacle(edit picture: Picture, field: Field, game: Game, direction: Direction) {
   thickness = field.stroke()
-  (left, top, width, height) = match game.now.rope.goat.neighbor(direction) {
+  area = match game.now.rope.goat.neighbor(direction) {
     some(square) => {
       if game.is_finished() {
         paint_square(edit picture, field, game.paddock, square)
@@ -189,33 +194,27 @@ fn mark_obstacle(edit picture: Picture, field: Field, game: Game, direction: Dir
     }
     none => {
       // With no colors, the piece only stands out if there's a gap in the fence at each end.
-      (x, y, across, down) = piece_of_fence(field, game.now.rope.goat, direction)
-      (gap_x, gap_y) = if direction.dx == 0 { (3 * thickness, 0) } else { (0, 3 * thickness) }
-      picture.fill(x - gap_x, y - gap_y, across + 2 * gap_x, down + 2 * gap_y, :black)
-      (x, y, across, down)
+      (piece, gap) = (piece_of_fence(field, game.now.rope.goat, direction), 3 * thickness)
+      picture.fill(
+        if direction.dx == 0 { piece.grown(gap, 0) } else { piece.grown(0, gap) },
+        :black,
+      )
+      piece
     }
   }
 
-  picture.box(left, top, width, height, thickness, :white)
-  picture.box(
-    left - thickness,
-    top - thickness,
-    width + 2 * thickness,
-    height + 2 * thickness,
-    thickness,
-    :alarm,
-  )
+  picture.box(area, thickness, :white)
+  picture.box(area.grown(thickness, thickness), thickness, :alarm)
 }
 
-// Returns the left, top, width and height of the piece of fence on one side of a square.
-fn piece_of_fence(field: Field, square: Square, side: Direction) -> (Int, Int, Int, Int) {
-  (left, top, width, height) = field.bounds_of(square)
-  thickness = field.fence_thickness
+// Returns the piece of fence on one side of a square.
+fn piece_of_fence(field: Field, square: Square, side: Direction) -> Rect {
+  (bounds, thickness) = (field.bounds_of(square), field.fence_thickness)
   match side {
-    :up => (left, top - thickness, width, thickness)
-    :down => (left, top + height, width, thickness)
-    :left => (left - thickness, top, thickness, height)
-    :right => (left + width, top, thickness, height)
+    :up => Rect { ..bounds, top: bounds.top - thickness, height: thickness }
+    :down => Rect { ..bounds, top: bounds.bottom(), height: thickness }
+    :left => Rect { ..bounds, left: bounds.left - thickness, width: thickness }
+    :right => Rect { ..bounds, left: bounds.right(), width: thickness }
   }
 }
 

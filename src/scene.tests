@@ -3,7 +3,7 @@ import ./app { PaddockIndex }
 import ./atlas { Atlas }
 import ./hint { Hint }
 import ./layouts { paddocks }
-import ./painting { Painting, shows, sizes_for_each_sprite }
+import ./painting { Painting, is_in, pixels_in, shows, sizes_for_each_sprite }
 import ./picture { Sign, nearest }
 import ./player { Player, arrows }
 import ./plays { every_coiled_lie, every_lie, every_look, every_refusal, played, with_all_arrows }
@@ -49,16 +49,17 @@ test "all through each paddock, the goat, posts, ponds and clover show just wher
 }
 
 // Expects red to go most of the way around a rectangle, and to be nowhere else.
-fn Painting.expect_red_box(self, left: Int, top: Int, width: Int, height: Int) {
+fn Painting.expect_red_box(self, area: Rect) {
   margin = @field.square_size() / 3
   red = @red_pixels()
   expect red.all(((x, y)) => {
-    left - margin <= x < left + width + margin and top - margin <= y < top + height + margin
+    -margin <= x - area.left < area.width + margin
+      and -margin <= y - area.top < area.height + margin
   })
 
   // The goat stands in front of it, and the screen's edge may cut off a side.
-  expect Set.of(red.map(pixel => pixel.0)).size >= width * 3 / 4
-  expect Set.of(red.map(pixel => pixel.1)).size >= height * 3 / 4
+  expect Set.of(red.map(pixel => pixel.0)).size >= area.width * 3 / 4
+  expect Set.of(red.map(pixel => pixel.1)).size >= area.height * 3 / 4
 }
 
 fn is_coiled_on(rope: Rope, post: Square) -> Bool {
@@ -86,8 +87,7 @@ fn expect_refusal_shown(app: App, size: (Size, Size)) {
   match refusal {
     :in_the_way(:post | :pond) => {
       square = at(rope.goat.x + direction.dx, rope.goat.y + direction.dy)
-      (left, top, width, height) = field.bounds_of(square)
-      scene.expect_red_box(left, top, width, height)
+      scene.expect_red_box(field.bounds_of(square))
 
       // What's in the box can be seen. A rope that's wound around a post may cover its bark.
       if refusal is :in_the_way(:pond) {
@@ -102,13 +102,13 @@ fn expect_refusal_shown(app: App, size: (Size, Size)) {
       }
     }
     :in_the_way(:fence) => {
-      (left, top, width, height) = field.bounds_of(rope.goat)
-      match direction {
-        :up => scene.expect_red_box(left, top, width, 0)
-        :down => scene.expect_red_box(left, top + height, width, 0)
-        :left => scene.expect_red_box(left, top, 0, height)
-        :right => scene.expect_red_box(left + width, top, 0, height)
-      }
+      bounds = field.bounds_of(rope.goat)
+      scene.expect_red_box(match direction {
+        :up => Rect { ..bounds, height: 0 }
+        :down => Rect { ..bounds, top: bounds.top + bounds.height, height: 0 }
+        :left => Rect { ..bounds, width: 0 }
+        :right => Rect { ..bounds, left: bounds.left + bounds.width, width: 0 }
+      })
     }
     :rope_too_short => {
       line = place_rope(field, rope, app.game.paddock.posts)
@@ -293,10 +293,10 @@ test "after the celebration, the trophy has one square to itself, however the ro
     paint_paddock(edit bare, scene.field, refused)
     mark_refusal(edit bare, scene.field, refused)
     paint_goat(edit bare, scene.field, refused, refused.beat)
-    (left, top, width, height) = scene.field.bounds_of(at(11, 4))
+    bounds = scene.field.bounds_of(at(11, 4))
     for y in 0..bare.height {
       for x in 0..bare.width {
-        if left <= x < left + width and top <= y < top + height {
+        if is_in(bounds, x, y) {
           expect bare.at(x, y) is :grass | :pale_grass
         } else {
           expect scene.picture.at(x, y) == bare.at(x, y)
@@ -320,8 +320,7 @@ test "the trophy doesn't hide a rope that's too short, even on a small screen" {
 }
 
 fn Painting.is_on(self, sign: Sign, square: Square) -> Bool {
-  (left, top, width, height) = @field.bounds_of(square)
-  left <= sign.column < left + width and top - 1 <= 2 * sign.row < top + height
+  [2 * sign.row, 2 * sign.row + 1].any(y => is_in(@field.bounds_of(square), sign.column, y))
 }
 
 // An arrow that's drawn in pixels, as it's read back from the picture.
@@ -331,15 +330,9 @@ data Drawn { direction: Direction, length: Int, is_lit: Bool }
 // hint's paint, and any other is that paint itself.
 fn Painting.drawn_on(self, square: Square) -> Drawn? {
   if @picture.signs.any(sign => @is_on(sign, square)) { return none }
-  (left, top, width, height) = @field.bounds_of(square)
-  var bright = List<(Int, Int)>(), dark = List<(Int, Int)>()
-  for y in top..top + height {
-    for x in left..left + width {
-      if @picture.at(x, y) == :hint { bright.push((x, y)) }
-      if @picture.at(x, y) == :black { dark.push((x, y)) }
-    }
-  }
-
+  bounds = @field.bounds_of(square)
+  bright = pixels_in(bounds).filter(((x, y)) => @picture.at(x, y) == :hint)
+  dark = pixels_in(bounds).filter(((x, y)) => @picture.at(x, y) == :black)
   if bright.is_empty() { return none }
   closed_in = dark.filter(((x, y)) => {
     Direction.all.all(side => {
@@ -348,9 +341,7 @@ fn Painting.drawn_on(self, square: Square) -> Drawn? {
         (next_x, next_y) = (next_x + side.dx, next_y + side.dy)
       }
 
-      left <= next_x < left + width
-        and top <= next_y < top + height
-        and @picture.at(next_x, next_y) == :hint
+      is_in(bounds, next_x, next_y) and @picture.at(next_x, next_y) == :hint
     })
   })
 
@@ -406,18 +397,10 @@ fn Painting.expect_arrows(self, hint: Hint, goat: Square) {
 // A red rope that doubles back through a square can leave it no cell that's clear of the red, the
 // rope's white middle and the goat.
 fn Painting.is_filled(self, square: Square, goat: Picture) -> Bool {
-  (left, top, width, height) = @field.bounds_of(square)
-  for row in top / 2..=(top + height - 1) / 2 {
-    for x in left..left + width {
-      is_clear = [2 * row, 2 * row + 1].all(y => {
-        @picture.at(x, y) is not :alarm | :white and goat.at(x, y) == :grass
-      })
-
-      if is_clear { return false }
-    }
-  }
-
-  true
+  pixels_in(@field.bounds_of(square)).all(((x, half)) => {
+    // These are the two halves of a cell.
+    [half, half ^ 1].any(y => @picture.at(x, y) is :alarm | :white or goat.at(x, y) != :grass)
+  })
 }
 
 // Expects a hint to leave the goat and the red in view, and most of the clover. Only in a square
@@ -435,7 +418,7 @@ fn expect_little_hidden(app: App, plain: Painting, hinted: Painting) {
       )
     for y in 2 * sign.row..2 * sign.row + 2 {
       may_cover = is_in_filled_square and seen.at(sign.column, y) == :alarm
-      if not may_cover { seen.fill(sign.column, y, 1, 1, :hedge) }
+      if not may_cover { seen.set(sign.column, y, :hedge) }
     }
   }
 
@@ -539,9 +522,9 @@ test "at 200 by 55, the arrows are at least a third of a square long, and the fi
     (at(5, 1), Direction.right),
   ] {
     drawn = scene.drawn_on(arrow.0) else panic("it's only a character")
-    (_, _, width, height) = scene.field.bounds_of(arrow.0)
+    bounds = scene.field.bounds_of(arrow.0)
     expect drawn.direction == arrow.1 and drawn.is_lit == (i == 0)
-    expect 3 * drawn.length >= max(width, height)
+    expect 3 * drawn.length >= max(bounds.width, bounds.height)
   }
 }
 
@@ -556,11 +539,11 @@ fn expect_large_arrows(plain: App, size: (Size, Size)) {
 
   red = scene.red_pixels()
   for arrow in hint.arrows() {
-    (left, top, width, height) = scene.field.bounds_of(arrow.square)
-    has_red = red.any(((x, y)) => left <= x < left + width and top <= y < top + height)
+    bounds = scene.field.bounds_of(arrow.square)
+    has_red = red.any(((x, y)) => is_in(bounds, x, y))
     if has_red or now.clover.has(arrow.square) or arrow.square == now.rope.goat { continue }
     drawn = scene.drawn_on(arrow.square) else panic("{arrow.square} has only a character")
-    expect 3 * drawn.length >= if drawn.direction.dx == 0 { height } else { width }
+    expect 3 * drawn.length >= if drawn.direction.dx == 0 { bounds.height } else { bounds.width }
   }
 }
 
@@ -635,13 +618,13 @@ fn goat_alone(app: App, screen: Screen) -> Picture {
 // Expects all of the goat to show, and neither the rope nor a post to touch her.
 fn expect_goat_apart(app: App, screen: Screen, goat: Picture) {
   scene = paint_scene(app, goat.width, goat.height / 2)
-  field = screen.field
   var hidden = 0
   for (x, y) in screen.pixels_near(app.game.now.rope.goat, 1.2) {
     paint = goat.get(x, y) else continue
     if paint.is_ink and screen.at(x, y) != :ink { hidden += 1 }
-    is_inside = 0 <= x - field.left < field.width and 0 <= y - field.top < field.height
-    if paint != :grass or screen.at(x, y) != :ink or not is_inside { continue }
+    if paint != :grass or screen.at(x, y) != :ink or not is_in(screen.field.inside, x, y) {
+      continue
+    }
 
     // She may touch clover, a heart, a ripple, an arrow's plate, or the box around what she met.
     if scene.at(x, y) is :leaf | :pink | :ripple | :hint { continue }

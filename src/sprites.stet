@@ -1,5 +1,6 @@
 // The drawings, which have a letter for each pixel.
 import ./picture { Paint, Picture, Point, nearest }
+import ./rect { Rect }
 
 // `small` suits a square of 6 pixels, and `large` one of 9.
 pub data Sprite { small: Text, large: Text }
@@ -180,7 +181,14 @@ pub fn Sprite.paint(
     for x, letter in line.bytes {
       paint = paint_for(letter) else continue
       column = if is_mirrored { line.size - 1 - x } else { x }
-      picture.fill(left + column * scale, top + y * scale, scale, scale, paint)
+      block = Rect {
+        left: left + column * scale,
+        top: top + y * scale,
+        width: scale,
+        height: scale,
+      }
+
+      picture.fill(block, paint)
     }
   }
 }
