@@ -4,7 +4,7 @@ import ./field { Field, large_square_size }
 import ./game { Position }
 import ./grid { Direction, Square }
 import ./hint { Arrow, Hint }
-import ./picture { Picture, Sign }
+import ./picture { Picture, ArrowGlyph }
 import ./rect { Rect }
 
 // An arrow that's drawn around the pixel at (x, y), and goes `radius` pixels each way from it.
@@ -15,7 +15,7 @@ fn Drawing.with_margin(self, margin: Int) -> Rect {
   Rect { left: @x, top: @y, width: 1, height: 1 }.grown(@radius + margin, @radius + margin)
 }
 
-table glyph(direction: Direction) -> Str {
+table character(direction: Direction) -> Str {
   :up    => "↑"
   :down  => "↓"
   :left  => "←"
@@ -38,9 +38,9 @@ pub fn paint_arrows(
     if not is_on_clover and best_drawing(field, arrow.square, is_lit, front) is some(drawing) {
       paint_drawing(edit picture, field, arrow, drawing, is_lit, front)
     } else if best_cell(picture, field, arrow.square, front) is some((column, row)) {
-      sign = Sign { column, row, text: glyph(arrow.direction), is_lit }
-      paint_plate(edit picture, field, arrow.square, sign, is_on_clover, front)
-      picture.signs.push(sign)
+      glyph = ArrowGlyph { column, row, text: character(arrow.direction), is_lit }
+      paint_plate(edit picture, field, arrow.square, glyph, is_on_clover, front)
+      picture.arrow_glyphs.push(glyph)
     }
   }
 }
@@ -144,17 +144,17 @@ fn crowding(picture: Picture, front: Picture, column: Int, row: Int) -> Int {
   count
 }
 
-// A lit sign has a larger plate, which is lit too. On clover, any plate is dark and as small as can
-// be.
+// A lit glyph has a larger plate, which is lit too. On clover, any plate is dark and as small as
+// can be.
 fn paint_plate(
   edit picture: Picture,
   field: Field,
   square: Square,
-  sign: Sign,
+  glyph: ArrowGlyph,
   is_on_clover: Bool,
   front: Picture,
 ) {
-  is_lit = sign.is_lit and not is_on_clover
+  is_lit = glyph.is_lit and not is_on_clover
   margin = if is_on_clover {
     1
   } else {
@@ -162,9 +162,12 @@ fn paint_plate(
   }
 
   bounds = field.bounds_of(square)
-  for y in 2 * sign.row + 1 - margin..2 * sign.row + 1 + margin {
-    for x in max(sign.column - margin, bounds.left)..min(sign.column + 1 + margin, bounds.right()) {
-      is_inside = bounds.top <= y < bounds.bottom() or y / 2 == sign.row
+  for y in 2 * glyph.row + 1 - margin..2 * glyph.row + 1 + margin {
+    for x in max(glyph.column - margin, bounds.left)..min(
+      glyph.column + 1 + margin,
+      bounds.right(),
+    ) {
+      is_inside = bounds.top <= y < bounds.bottom() or y / 2 == glyph.row
       if is_inside { paint_plate_pixel(edit picture, x, y, is_lit, front) }
     }
   }

@@ -47,19 +47,20 @@ pub fn Point.toward(self, other: Point, share: F64) -> Point {
   Point { x: @x + share * (other.x - @x), y: @y + share * (other.y - @y) }
 }
 
-// A character that takes the place of a cell's two pixels. It's dark on the hint's paint if it's
-// lit, and otherwise the other way around.
-pub data Sign { column: Int, row: Int, text: Text, is_lit: Bool }
+// A hint's arrow, as a character that takes the place of a cell's two pixels. It's dark on the
+// hint's paint if it's lit, and otherwise the other way around.
+pub data ArrowGlyph { column: Int, row: Int, text: Text, is_lit: Bool }
 
-// Characters that take the place of a post's cells, from this one rightward. They're on bark.
-pub data Symbol { column: Int, row: Int, text: Text, paint: Paint }
+// A post's bead, or a row of its outline, as characters that take the place of its cells, from this
+// one rightward. They're on bark.
+pub data PostGlyphs { column: Int, row: Int, text: Text, paint: Paint }
 
 pub type Picture {
   pub readonly width: Size,
   pub readonly height: Size,
   pixels: List<Paint>,
-  pub symbols: List<Symbol> = [],
-  pub signs: List<Sign> = [],
+  pub post_glyphs: List<PostGlyphs> = [],
+  pub arrow_glyphs: List<ArrowGlyph> = [],
 }
 
 // Returns a picture of one color that covers this many cells.
@@ -129,7 +130,7 @@ pub fn Picture.show(self, edit frame: Frame, palette: ColorSupport) {
       (color, background) = (upper.color(palette), lower.color(palette))
       if not has_colors(palette) {
         is_shaded = upper == :blame or lower == :blame
-        frame.put(x, row, ink_glyph(upper.is_ink, lower.is_ink, is_shaded), Style {})
+        frame.put(x, row, ink_block(upper.is_ink, lower.is_ink, is_shaded), Style {})
       } else if color == background {
         frame.put(x, row, " ", Style { background })
       } else {
@@ -138,22 +139,22 @@ pub fn Picture.show(self, edit frame: Frame, palette: ColorSupport) {
     }
   }
 
-  for symbol in @symbols {
-    style = Style { color: symbol.paint.color(palette), background: Paint.bark.color(palette) }
-    frame.put(symbol.column, symbol.row, symbol.text, style)
+  for glyphs in @post_glyphs {
+    style = Style { color: glyphs.paint.color(palette), background: Paint.bark.color(palette) }
+    frame.put(glyphs.column, glyphs.row, glyphs.text, style)
   }
 
-  for sign in @signs {
-    frame.put(sign.column, sign.row, sign.text, sign_style(sign.is_lit, palette))
+  for glyph in @arrow_glyphs {
+    frame.put(glyph.column, glyph.row, glyph.text, arrow_style(glyph.is_lit, palette))
   }
 }
 
-pub fn sign_style(is_lit: Bool, palette: ColorSupport) -> Style {
+pub fn arrow_style(is_lit: Bool, palette: ColorSupport) -> Style {
   (color, background) = (Paint.hint.color(palette), Paint.black.color(palette))
   Style { color, background, bold: true, reverse: is_lit }
 }
 
-table ink_glyph(upper: Bool, lower: Bool, is_shaded: Bool) -> Str {
+table ink_block(upper: Bool, lower: Bool, is_shaded: Bool) -> Str {
   true  | true  | _     => "█"
   true  | false | _     => "▀"
   false | true  | _     => "▄"

@@ -2,7 +2,7 @@
 // pixels to keep those apart from the rope, so there characters do some of the work.
 import ./field { Field }
 import ./grid { Square }
-import ./picture { Paint, Picture, Point, Symbol, nearest }
+import ./picture { Paint, Picture, Point, PostGlyphs, nearest }
 import ./rect { Rect }
 import ./rope { Rope }
 
@@ -50,7 +50,7 @@ pub fn set_post_apart(edit picture: Picture, field: Field, rope: Rope, post: Squ
 
   (column, row) = (nearest(middle.x) - 2, nearest(middle.y) / 2 - 1)
   for i, text in if post == rope.stake { ["╔══╗", "╚══╝"] } else { ["╭──╮", "╰──╯"] } {
-    picture.symbols.push(Symbol { column, row: row + i, text, paint: :wood })
+    picture.post_glyphs.push(PostGlyphs { column, row: row + i, text, paint: :wood })
   }
 }
 
@@ -71,7 +71,7 @@ pub fn paint_beads(edit picture: Picture, field: Field, rope: Rope, post: Square
     picture.disc(middle, radius(field) * 0.6, :bark)
     for (across, down) in places {
       (column, row) = (x - 1 + across, y / 2 - 1 + down)
-      picture.symbols.push(Symbol { column, row, text: "●", paint: :rope })
+      picture.post_glyphs.push(PostGlyphs { column, row, text: "●", paint: :rope })
     }
   }
 }

@@ -4,7 +4,7 @@ import ./atlas { Atlas }
 import ./hint { Hint }
 import ./layouts { paddocks }
 import ./painting { Painting, is_in, pixels_in, shows, sizes_for_each_sprite }
-import ./picture { Sign, nearest }
+import ./picture { ArrowGlyph, nearest }
 import ./player { Player, arrows }
 import ./plays { every_coiled_lie, every_lie, every_look, every_refusal, played, with_all_arrows }
 import ./rope { Rope }
@@ -319,8 +319,8 @@ test "the trophy doesn't hide a rope that's too short, even on a small screen" {
   expect not Painting.new(app, (20, 10)).red_pixels().is_empty()
 }
 
-fn Painting.is_on(self, sign: Sign, square: Square) -> Bool {
-  [2 * sign.row, 2 * sign.row + 1].any(y => is_in(@field.bounds_of(square), sign.column, y))
+fn Painting.is_on(self, glyph: ArrowGlyph, square: Square) -> Bool {
+  [2 * glyph.row, 2 * glyph.row + 1].any(y => is_in(@field.bounds_of(square), glyph.column, y))
 }
 
 // An arrow that's drawn in pixels, as it's read back from the picture.
@@ -329,7 +329,7 @@ data Drawn { direction: Direction, length: Int, is_lit: Bool }
 // Returns none if the square has no such arrow. A lit one is the dark that's closed in by the
 // hint's paint, and any other is that paint itself.
 fn Painting.drawn_on(self, square: Square) -> Drawn? {
-  if @picture.signs.any(sign => @is_on(sign, square)) { return none }
+  if @picture.arrow_glyphs.any(glyph => @is_on(glyph, square)) { return none }
   bounds = @field.bounds_of(square)
   bright = pixels_in(bounds).filter(((x, y)) => @picture.at(x, y) == :hint)
   dark = pixels_in(bounds).filter(((x, y)) => @picture.at(x, y) == :black)
@@ -375,9 +375,9 @@ fn is_arrow(widths: [Int]) -> Bool {
 fn Painting.expect_arrows(self, hint: Hint, goat: Square) {
   all = hint.arrows()
   earliest = Set.of(all.map(arrow => arrow.square)).keys().filter(square => square != goat)
-  signs = @picture.signs
-  expect Set.of(signs.map(sign => (sign.column, sign.row))).size == signs.size
-  var signs_seen = 0
+  glyphs = @picture.arrow_glyphs
+  expect Set.of(glyphs.map(glyph => (glyph.column, glyph.row))).size == glyphs.size
+  var glyphs_seen = 0
   for i, square in earliest {
     arrow = all.first_where(arrow => arrow.square == square) else panic("it's one of them")
     if @field.square_size() >= 12 and @drawn_on(square) is some(drawn) {
@@ -385,13 +385,13 @@ fn Painting.expect_arrows(self, hint: Hint, goat: Square) {
       continue
     }
 
-    sign = signs[signs_seen]
-    expect @is_on(sign, square) and sign.is_lit == (i == 0)
-    expect sign.text == ["↑", "↓", "←", "→"][Int(arrow.direction)]
-    signs_seen += 1
+    glyph = glyphs[glyphs_seen]
+    expect @is_on(glyph, square) and glyph.is_lit == (i == 0)
+    expect glyph.text == ["↑", "↓", "←", "→"][Int(arrow.direction)]
+    glyphs_seen += 1
   }
 
-  expect signs_seen == signs.size
+  expect glyphs_seen == glyphs.size
 }
 
 // A red rope that doubles back through a square can leave it no cell that's clear of the red, the
@@ -411,14 +411,14 @@ fn expect_little_hidden(app: App, plain: Painting, hinted: Painting) {
   var both_poses = copy goat
   paint_goat(edit both_poses, plain.field, app, app.beat + 1)
   arrows = (app.hint else panic("there's clover left")).arrows()
-  for sign in hinted.picture.signs {
+  for glyph in hinted.picture.arrow_glyphs {
     is_in_filled_square = app.is_straining()
       and arrows.any(
-        arrow => plain.is_on(sign, arrow.square) and plain.is_filled(arrow.square, both_poses)
+        arrow => plain.is_on(glyph, arrow.square) and plain.is_filled(arrow.square, both_poses)
       )
-    for y in 2 * sign.row..2 * sign.row + 2 {
-      may_cover = is_in_filled_square and seen.at(sign.column, y) == :alarm
-      if not may_cover { seen.set(sign.column, y, :hedge) }
+    for y in 2 * glyph.row..2 * glyph.row + 2 {
+      may_cover = is_in_filled_square and seen.at(glyph.column, y) == :alarm
+      if not may_cover { seen.set(glyph.column, y, :hedge) }
     }
   }
 
@@ -472,7 +472,7 @@ fn expect_hint_shown(app: App, plain: App) {
   expect_little_hidden(app, Painting.new(plain), scene)
 
   small = Painting.new(app, (40, 10))
-  first = small.picture.signs[0]
+  first = small.picture.arrow_glyphs[0]
   expect first.is_lit and small.is_on(first, hint.arrows()[0].square)
   expect 0 <= first.column < 40 and 0 <= first.row < 8
 }
@@ -507,7 +507,7 @@ test "at any size, the arrows stay still while she tugs, steps back or chews" {
     scene = Painting.new(app, size)
     scene.expect_arrows(app.hint else panic("there's clover left"), app.game.now.rope.goat)
     expect_little_hidden(app, Painting.new(plain, size), scene)
-    expect scene.picture.signs == first.picture.signs
+    expect scene.picture.arrow_glyphs == first.picture.arrow_glyphs
     expect scene.pixels_with(:hint) == first.pixels_with(:hint)
     app.animate()
     plain.animate()

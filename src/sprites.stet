@@ -2,10 +2,11 @@
 import ./picture { Paint, Picture, Point, nearest }
 import ./rect { Rect }
 
-// `small` suits a square of 6 pixels, and `large` one of 9.
+// `small` suits a square of 6 pixels.
 pub data Sprite { small: Text, large: Text }
 
-const large_square_size = 9
+// `large` is drawn for a square of this many pixels, and is scaled up by whole numbers from there.
+const room_for_large_drawing = 9
 
 table paint_for(letter: u8) -> Paint? {
   'W'  => :white
@@ -173,8 +174,8 @@ pub fn Sprite.paint(
   square_size: Int,
   is_mirrored: Bool = false,
 ) {
-  lines = if square_size < large_square_size { @small.lines() } else { @large.lines() }
-  scale = max(square_size / large_square_size, 1)
+  lines = if square_size < room_for_large_drawing { @small.lines() } else { @large.lines() }
+  scale = max(square_size / room_for_large_drawing, 1)
   top = nearest(middle.y) - (lines.size * scale + 1) / 2
   for y, line in lines {
     left = nearest(middle.x) - line.size * scale / 2

@@ -5,7 +5,7 @@ import extra/tui { Event, Run, Style }
 import ./app { App }
 import ./grid { Direction }
 import ./layouts { paddocks }
-import ./picture { has_colors, sign_style }
+import ./picture { has_colors, arrow_style }
 import ./scene { paint_scene }
 import ./slack_bar { draw_bar }
 
@@ -40,7 +40,7 @@ pub fn show(edit app: App, palette: ColorSupport) {
 // This has to fit 80 columns, along with the dots. The H lights up like a hint's first arrow.
 fn key_help(app: App, palette: ColorSupport) -> List<Run> {
   dim = Style { dim: true }
-  hint_style = if app.should_offer_hint() { sign_style(is_lit: true, palette) } else { dim }
+  hint_style = if app.should_offer_hint() { arrow_style(is_lit: true, palette) } else { dim }
   [
     Run { text: "←↑↓→ walk ", style: dim },
     Run { text: " H ", style: hint_style },
