@@ -75,7 +75,7 @@ fn winding_at(rope: Rope, i: Size) -> (Int, Offset) {
 
 // Returns the headings on which the rope arrives at contact `i`, and leaves it.
 fn headings_at(rope: Rope, i: Size) -> (Offset, Offset) {
-  corners = [rope.stake] + rope.contacts.map(contact => contact.post) + [rope.goat]
+  corners = rope.corners()
   (corners[i].to(corners[i + 1]), corners[i + 1].to(corners[i + 2]))
 }
 

@@ -39,6 +39,13 @@ pub fn Rope.new(stake: Square, side: Direction) -> Rope? {
   Rope { stake, contacts: [], goat: try stake.neighbor(side) }
 }
 
+// Returns the stake, the posts that the rope touches, and the goat.
+pub fn Rope.corners(self) -> List<Square> {
+  claim result.size == @contacts.size + 2 and every i in 0..result.size { result[i] == @corner(i) }
+
+  [@stake] + @contacts.map(contact => contact.post) + [@goat]
+}
+
 // Returns how much rope is paid out, in millionths of a square.
 pub fn Rope.length(self) -> Int {
   // It's the straight stretches, and a square for each coil.

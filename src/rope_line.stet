@@ -12,7 +12,7 @@ const clearance = 0.36
 
 // Returns the corners of a line from the stake to the goat, measured in squares.
 pub fn trace_rope(rope: Rope, posts: [Square]) -> List<Point> {
-  corners = [rope.stake] + rope.contacts.map(contact => contact.post) + [rope.goat]
+  corners = rope.corners()
   var line: List<Point> = [middle(rope.stake)]
   for i in 1..corners.size {
     (from, to) = (corners[i - 1], corners[i])
