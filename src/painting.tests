@@ -62,3 +62,25 @@ pub fn Painting.pixels_with(self, paint: Paint) -> List<(Int, Int)> {
 
   pixels
 }
+
+// Expects a glow on each post that's to blame, which shows even with no colors, and no other glow.
+pub fn Painting.expect_glows(self, blamed: [Square]) {
+  var shaded_cells = List.filled(blamed.size, 0)
+  for y in 0..@picture.height {
+    for x in 0..@picture.width {
+      if @picture.at(x, y) != :blame { continue }
+      distances = blamed.map(post => {
+        middle = @field.middle_of(post)
+        (F64(x) + 0.5 - middle.x).hypot(F64(y) + 0.5 - middle.y) / F64(@field.square_size())
+      })
+
+      // A square that isn't next to the post starts one and a half squares from its middle.
+      i = distances.find_min_by(distance => distance) else panic("no post is to blame")
+      expect distances[i] < 1.5
+      is_counted = y % 2 == 1 and @picture.at(x, y - 1) == :blame
+      if not is_counted and not @picture.at(x, y ^ 1).is_ink { shaded_cells[i] += 1 }
+    }
+  }
+
+  expect shaded_cells.all(count => count >= 8)
+}

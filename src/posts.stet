@@ -1,6 +1,7 @@
 // Paints the posts and the stake, and a bead on them for each coil. A small square has too few
 // pixels to keep those apart from the rope, so there characters do some of the work.
 import ./field { Field }
+import ./game { Game }
 import ./grid { Square }
 import ./picture { Paint, Picture, Point, PostGlyphs, nearest }
 import ./rect { Rect }
@@ -16,6 +17,10 @@ const outline_gap = 0.6
 
 // The places that the beads take in turn, as on a die. No rope is long enough for a fifth coil.
 const bead_places = [(0, 0), (1, 0), (0, 1), (1, 1)]
+
+pub fn paint_posts(edit picture: Picture, field: Field, game: Game) {
+  for post in game.paddock.posts { paint_post(edit picture, field, game.now.rope, post) }
+}
 
 pub fn paint_post(edit picture: Picture, field: Field, rope: Rope, post: Square) {
   is_stake = post == rope.stake

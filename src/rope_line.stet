@@ -1,14 +1,20 @@
-// Where to draw the rope. The rules treat posts as thin, but they're drawn thick, so the line has
-// to skirt them for a child to see which side it's on.
+// Paints the rope. The rules treat posts as thin, but they're drawn thick, so the line has to
+// skirt them for a child to see which side it's on.
 import math { pi, tau }
 import ./field { Field }
+import ./game { Game }
 import ./grid { Offset, Square }
-import ./picture { Point, points_between }
+import ./picture { Paint, Picture, Point, points_between }
 import ./posts { room_for_post }
 import ./rope { Contact, Rope }
 
 // How far from the middle of a post the rope is drawn, in squares.
 const clearance = 0.36
+
+pub fn paint_rope(edit picture: Picture, field: Field, game: Game, thickness: Int, paint: Paint) {
+  line = place_rope(field, game.now.rope, game.paddock.posts)
+  for i in 1..line.size { picture.line(line[i - 1], line[i], thickness, paint) }
+}
 
 // Returns the corners of a line from the stake to the goat, measured in squares.
 pub fn trace_rope(rope: Rope, posts: [Square]) -> List<Point> {

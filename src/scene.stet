@@ -3,16 +3,14 @@ import ./app { App }
 import ./arrows { paint_arrows }
 import ./field { Field }
 import ./game { Game, Refusal }
+import ./glows { paint_glows }
 import ./grid { Direction, Square, columns, rows }
-import ./paddock { Paddock }
-import ./picture { Paint, Picture, Point }
-import ./posts { paint_beads, paint_post, set_post_apart }
+import ./ground { paint_clover, paint_ground, paint_square }
+import ./picture { Picture, Point }
+import ./posts { paint_beads, paint_post, paint_posts, set_post_apart }
 import ./rect { Rect }
-import ./rope_line { circle_around, place_rope }
+import ./rope_line { circle_around, paint_rope }
 import ./sprites
-
-// As a share of a square.
-const glow_radius = 1.1  // wide enough to show around a red rope, or a red box
 
 const heart_beats = 4
 
@@ -47,16 +45,12 @@ pub fn paint_scene(
 }
 
 fn paint_paddock(edit picture: Picture, field: Field, app: App) {
-  paint_fence(edit picture, field)
   paint_ground(edit picture, field, app.game.paddock)
   if app.hint is some(hint) {
     paint_glows(edit picture, field, app.game, hint.leg.posts_to_blame)
   }
 
-  for patch in app.game.now.clover {
-    sprites.clover.paint(edit picture, field.middle_of(patch), field.square_size())
-  }
-
+  paint_clover(edit picture, field, app.game.now.clover)
   paint_posts(edit picture, field, app.game)
   paint_rope(edit picture, field, app.game, field.stroke(), :rope)
 }
@@ -87,60 +81,6 @@ fn mark_refusal(edit picture: Picture, field: Field, app: App) {
   }
 }
 
-fn paint_fence(edit picture: Picture, field: Field) {
-  thickness = field.fence_thickness
-  fence = field.inside.grown(thickness, thickness)
-  picture.fill(fence, :wood)
-
-  // The grass will cover all of these but their ends, which are the fence's uprights.
-  for x in 1..columns {
-    left = fence.left + (fence.width - thickness) * x / columns
-    picture.fill(Rect { ..fence, left, width: thickness }, :bark)
-  }
-
-  for y in 1..rows {
-    top = fence.top + (fence.height - thickness) * y / rows
-    picture.fill(Rect { ..fence, top, height: thickness }, :bark)
-  }
-}
-
-fn paint_ground(edit picture: Picture, field: Field, paddock: Paddock) {
-  for y in 0..rows {
-    for x in 0..columns { paint_square(edit picture, field, paddock, Square { x, y }) }
-  }
-}
-
-fn paint_square(edit picture: Picture, field: Field, paddock: Paddock, square: Square) {
-  bounds = field.bounds_of(square)
-  if paddock.ponds.has(square) {
-    picture.fill(bounds, :water)
-    for (sixths_across, quarters_down) in [(1, 1), (3, 3)] {
-      left = bounds.left + bounds.width * sixths_across / 6
-      top = bounds.top + bounds.height * quarters_down / 4
-      picture.fill(Rect { left, top, width: bounds.width / 3, height: 1 }, :ripple)
-    }
-  } else {
-    grass: Paint = if (square.x + square.y) % 2 == 0 { :grass } else { :pale_grass }
-    picture.fill(bounds, grass)
-  }
-}
-
-// Lights the grass around each post that's to blame, but not a square that has anything else on it.
-fn paint_glows(edit picture: Picture, field: Field, game: Game, posts: [Square]) {
-  for contact in game.now.rope.contacts {
-    if not posts.has(contact.post) { continue }
-    picture.disc(field.middle_of(contact.post), glow_radius * F64(field.square_size()), :blame)
-  }
-
-  for square in game.paddock.posts + game.paddock.ponds + game.now.clover {
-    if not posts.has(square) { paint_square(edit picture, field, game.paddock, square) }
-  }
-}
-
-fn paint_posts(edit picture: Picture, field: Field, game: Game) {
-  for post in game.paddock.posts { paint_post(edit picture, field, game.now.rope, post) }
-}
-
 // With no colors, whatever touches runs together. So the posts are set apart from all that's behind
 // them, and the rope and the posts stop a pixel short of where the goat will be.
 fn set_apart(edit picture: Picture, field: Field, app: App) {
@@ -165,11 +105,6 @@ fn set_apart(edit picture: Picture, field: Field, app: App) {
 // Returns whether a picture has anything but grass at a pixel, or at one of the eight around it.
 fn is_beside(picture: Picture, x: Int, y: Int) -> Bool {
   [-1, 0, 1].any(dy => [-1, 0, 1].any(dx => picture.get(x + dx, y + dy) is not none | some(:grass)))
-}
-
-fn paint_rope(edit picture: Picture, field: Field, game: Game, thickness: Int, paint: Paint) {
-  line = place_rope(field, game.now.rope, game.paddock.posts)
-  for i in 1..line.size { picture.line(line[i - 1], line[i], thickness, paint) }
 }
 
 // Turns the rope white, with red edges. The red goes under the posts, which are likely to blame.

@@ -4,11 +4,11 @@ import ./atlas { Atlas }
 import ./hint { Hint }
 import ./layouts { paddocks }
 import ./painting { Painting, is_in, pixels_in, shows, sizes_for_each_sprite }
-import ./picture { ArrowGlyph, nearest }
+import ./picture { ArrowGlyph, Paint, nearest }
 import ./player { Player, arrows }
 import ./plays { every_coiled_lie, every_lie, every_look, every_refusal, played, with_all_arrows }
 import ./rope { Rope }
-import ./rope_line { trace_rope }
+import ./rope_line { place_rope, trace_rope }
 import ./screen { Look, Screen, random_size }
 import ./solver { shortest_walk }
 import ./walks { at, tenth_solution }
@@ -441,34 +441,12 @@ fn expect_little_hidden(app: App, plain: Painting, hinted: Painting) {
   expect hidden_leaves <= 3
 }
 
-// Expects a mark on each post that's to blame, which shows even with no colors, and no other mark.
-fn Painting.expect_marks(self, blamed: [Square]) {
-  var shaded_cells = List.filled(blamed.size, 0)
-  for y in 0..@picture.height {
-    for x in 0..@picture.width {
-      if @picture.at(x, y) != :blame { continue }
-      distances = blamed.map(post => {
-        middle = @field.middle_of(post)
-        (F64(x) + 0.5 - middle.x).hypot(F64(y) + 0.5 - middle.y) / F64(@field.square_size())
-      })
-
-      // A square that isn't next to the post starts one and a half squares from its middle.
-      i = distances.find_min_by(distance => distance) else panic("no post is to blame")
-      expect distances[i] < 1.5
-      is_counted = y % 2 == 1 and @picture.at(x, y - 1) == :blame
-      if not is_counted and not @picture.at(x, y ^ 1).is_ink { shaded_cells[i] += 1 }
-    }
-  }
-
-  expect shaded_cells.all(count => count >= 8)
-}
-
 // `plain` is the same game with no hint.
 fn expect_hint_shown(app: App, plain: App) {
   hint = app.hint else panic("there's clover left")
   scene = Painting.new(app)
   scene.expect_arrows(hint, app.game.now.rope.goat)
-  scene.expect_marks(hint.leg.posts_to_blame)
+  scene.expect_glows(hint.leg.posts_to_blame)
   expect_little_hidden(app, Painting.new(plain), scene)
 
   small = Painting.new(app, (40, 10))
@@ -534,7 +512,7 @@ fn expect_large_arrows(plain: App, size: (Size, Size)) {
   (hint, now) = (app.hint else panic("there's clover left"), app.game.now)
   scene = Painting.new(app, size)
   scene.expect_arrows(hint, now.rope.goat)
-  scene.expect_marks(hint.leg.posts_to_blame)
+  scene.expect_glows(hint.leg.posts_to_blame)
   expect_little_hidden(app, Painting.new(plain, size), scene)
 
   red = scene.red_pixels()
@@ -578,35 +556,6 @@ test "at any size from 160 by 48 up, after any walk, the arrows are large" (
   for direction in walk { app.walk(direction) }
   if app.game.is_finished() { return }
   expect_large_arrows(app, (160 + Int(more_columns), 48 + Int(more_rows) / 4))
-}
-
-fn expect_marks_after(paddock_number: Int, keys: Str, blamed: [Square]) {
-  for size in sizes_for_each_sprite {
-    Painting.new(played(paddock_number, keys), size).expect_marks(blamed)
-  }
-}
-
-test "just the posts to blame are marked, and only while arrows show" {
-  expect_marks_after(1, "H", [])
-  expect_marks_after(4, "UURRRRDDDD", [])
-  expect_marks_after(4, "UURRRRDDDDH", [at(6, 2)])
-  expect_marks_after(4, "UURRRRDDDDHHH", [])
-  expect_marks_after(9, "DRRRRURRRUUUUH", [at(4, 5), at(7, 4)])
-  expect_marks_after(9, "DRRRRURRRUUUUHDDD", [])
-  expect_marks_after(5, "URRRUULLDDRRUULLDDHH", [at(5, 1)])
-
-  // The way unwinds the rope from a post without taking it off, and then hardly unwinds a coil.
-  expect_marks_after(5, "URRRRRRDDLLUURRRH", [at(8, 3)])
-  expect_marks_after(5, "URRRDDLLUURRDH", [])
-
-  // A red rope goes all around the stake, and then is coiled four times on a post.
-  expect_marks_after(5, "URRRDDLLLLLUURRDDDH", [at(2, 3)])
-  expect_marks_after(5, "URRRDDDRRRULLLLLU" + "URRDDLLU".repeat(3) + "URRDRH", [at(5, 3)])
-}
-
-test "the glow stays off the post beside the one that's to blame" {
-  app = played(4, "UURRRRDDDDH")
-  expect shows(app, at(6, 2), :blame) and not shows(app, at(6, 3), :blame)
 }
 
 fn goat_alone(app: App, screen: Screen) -> Picture {
