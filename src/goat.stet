@@ -1,7 +1,7 @@
 // Paints the goat as her mood has her, and the heart that she gets from a bite.
 import ./app { App }
 import ./field { Field }
-import ./game { Game, Refusal }
+import ./game { Refusal }
 import ./grid { Direction }
 import ./picture { Picture, Point }
 import ./sprites
@@ -10,11 +10,12 @@ import ./sprites
 pub const heart_beats = 4
 
 pub fn paint_goat(edit picture: Picture, field: Field, app: App, beat: Size) {
-  var middle = field.middle_of(app.game.now.rope.goat)
-
-  // She tugs at a rope that's too short, and steps back from what she has bumped into.
+  square = app.game.now.rope.goat
+  var middle = field.middle_of(square)
   if app.mood is :stopped(refusal, direction) {
-    lean = field.stroke() * strokes_of_lean(app.game, refusal, direction, beat)
+    behind = square.neighbor(direction.opposite())
+    has_post_behind = app.game.paddock.posts.any(post => post == behind)
+    lean = field.stroke() * leans(refusal, direction, has_post_behind)[beat % 2]
     middle = Point {
       x: middle.x + F64(lean * direction.dx),
       y: middle.y + F64(lean * direction.dy),
@@ -31,23 +32,17 @@ pub fn paint_goat(edit picture: Picture, field: Field, app: App, beat: Size) {
   goat.paint(edit picture, middle, size, app.faces_left)
 }
 
-// In strokes. She keeps back from the fence, or she'd hide the mark on it.
-table lean_toward(refusal: Refusal, is_moving: Bool) -> Int {
-  :in_the_way(:fence) | true  => -2
-  :in_the_way(:fence) | false => -1
-  :in_the_way(_)      | true  => -1
-  :rope_too_short     | true  => 1
-  _                   | false => 0
-}
-
-// She keeps still if she'd back into a post. Her feet are clear of the bottom fence as she stands.
-fn strokes_of_lean(game: Game, refusal: Refusal, direction: Direction, beat: Size) -> Int {
-  behind = game.now.rope.goat.neighbor(direction.opposite())
-  if refusal is :in_the_way(_) and game.paddock.posts.any(post => post == behind) {
-    return if direction == :down { 0 } else { lean_toward(refusal, is_moving: false) }
-  }
-
-  lean_toward(refusal, is_moving: beat % 2 == 0)
+// How many strokes she leans toward a step that was refused, on even beats and on odd ones. She
+// tugs at a rope that's too short, and rocks back from what's in her way, but never into a post.
+// She keeps back from the fence, or she'd hide the mark on it, though her feet are clear of the
+// bottom one as she stands.
+table leans(refusal: Refusal, direction: Direction, has_post_behind: Bool) -> [Int; 2] {
+  :rope_too_short     | _     | _     => [1, 0]
+  :in_the_way(:fence) | _     | false => [-2, -1]
+  :in_the_way(:fence) | :down | true  => [0, 0]
+  :in_the_way(:fence) | _     | true  => [-1, -1]
+  :in_the_way(_)      | _     | false => [-1, 0]
+  :in_the_way(_)      | _     | true  => [0, 0]
 }
 
 // A heart floats off toward the open paddock. It mustn't stay, or it could hide a post.
