@@ -4,7 +4,7 @@ import ./field { Field, large_square_size }
 import ./game { Position }
 import ./grid { Direction, Square }
 import ./hint { Arrow, Hint }
-import ./picture { Picture, ArrowGlyph }
+import ./picture { ArrowGlyph, Picture }
 import ./rect { Rect }
 
 // An arrow that's drawn around the pixel at (x, y), and goes `radius` pixels each way from it.
@@ -162,11 +162,10 @@ fn paint_plate(
   }
 
   bounds = field.bounds_of(square)
+  left = max(glyph.column - margin, bounds.left)
+  right = min(glyph.column + 1 + margin, bounds.right())
   for y in 2 * glyph.row + 1 - margin..2 * glyph.row + 1 + margin {
-    for x in max(glyph.column - margin, bounds.left)..min(
-      glyph.column + 1 + margin,
-      bounds.right(),
-    ) {
+    for x in left..right {
       is_inside = bounds.top <= y < bounds.bottom() or y / 2 == glyph.row
       if is_inside { paint_plate_pixel(edit picture, x, y, is_lit, front) }
     }

@@ -5,7 +5,7 @@ import extra/tui { Event, Run, Style }
 import ./app { App }
 import ./grid { Direction }
 import ./layouts { paddocks }
-import ./picture { has_colors, arrow_style }
+import ./picture { arrow_style, has_colors }
 import ./scene { paint_scene }
 import ./slack_bar { draw_bar }
 
