@@ -22,8 +22,8 @@ table character(direction: Direction) -> Str {
   :right => "→"
 }
 
-// Paints the earliest arrow on each square but the goat's. They only go where `front` has grass,
-// so they seem to be behind whatever else it has.
+// Paints the earliest arrow on each square but the goat's. They only go where the sheet `front` is
+// clear, so they seem to be behind whatever it has.
 pub fn paint_arrows(
   edit picture: Picture,
   field: Field,
@@ -117,7 +117,7 @@ fn best_cell(picture: Picture, field: Field, square: Square, front: Picture) -> 
   var cells = List<(Int, Int)>()
   for row in bounds.top.floor_div(2)..bounds.bottom().ceil_div(2) {
     for x in bounds.left..bounds.right() {
-      if [2 * row, 2 * row + 1].all(y => front.get(x, y) is some(:grass | :alarm)) {
+      if [2 * row, 2 * row + 1].all(y => front.get(x, y) is some(:clear | :alarm)) {
         cells.push((x, row))
       }
     }
@@ -175,8 +175,9 @@ fn paint_plate(
 // A lit plate is dark where it meets what's in front. The two would run together with no colors.
 fn paint_plate_pixel(edit picture: Picture, x: Int, y: Int, is_lit: Bool, front: Picture) {
   if not is_free(front, x, y) { return }
-  is_clear = Direction.all.all(side => front.get(x + side.dx, y + side.dy) is none | some(:grass))
+  is_clear = Direction.all.all(side => not front.is_painted(x + side.dx, y + side.dy))
   picture.set(x, y, if is_lit and is_clear { :hint } else { :black })
 }
 
-fn is_free(front: Picture, x: Int, y: Int) -> Bool { front.get(x, y) == :grass }
+// A pixel that's off the picture isn't free.
+fn is_free(front: Picture, x: Int, y: Int) -> Bool { front.get(x, y) == :clear }

@@ -86,14 +86,14 @@ fn Painting.expect_arrows(self, hint: Hint, goat: Square) {
 fn Painting.is_filled(self, square: Square, goat: Picture) -> Bool {
   pixels_in(@field.bounds_of(square)).all(((x, half)) => {
     // These are the two halves of a cell.
-    [half, half ^ 1].any(y => @picture.at(x, y) is :alarm | :white or goat.at(x, y) != :grass)
+    [half, half ^ 1].any(y => @picture.at(x, y) is :alarm | :white or goat.at(x, y) != :clear)
   })
 }
 
 // Expects a hint to leave the goat and the red in view, and most of the clover. Only in a square
 // that's filled may an arrow take a cell of the red.
 fn expect_little_hidden(app: App, plain: Painting, hinted: Painting) {
-  var seen = copy hinted.picture, goat = Picture.new(seen.width, seen.height / 2, :grass)
+  var seen = copy hinted.picture, goat = seen.clear_sheet()
   paint_goat(edit goat, plain.field, app, app.beat)
   var both_poses = copy goat
   paint_goat(edit both_poses, plain.field, app, app.beat + 1)
@@ -110,7 +110,7 @@ fn expect_little_hidden(app: App, plain: Painting, hinted: Painting) {
   }
 
   // A plate may cover the heart that floats off after a bite, whose glint is white too.
-  var heart = Picture.new(seen.width, seen.height / 2, :grass)
+  var heart = seen.clear_sheet()
   if app.mood is :eating { paint_heart(edit heart, plain.field, app) }
 
   var hidden_leaves = 0
@@ -119,7 +119,7 @@ fn expect_little_hidden(app: App, plain: Painting, hinted: Painting) {
       paint = plain.picture.at(x, y)
       if seen.at(x, y) == paint { continue }
       expect paint is not :alarm | :white or heart.at(x, y) == :white
-      expect seen.at(x, y) != :alarm and goat.at(x, y) == :grass
+      expect seen.at(x, y) != :alarm and goat.at(x, y) == :clear
       if paint == :leaf { hidden_leaves += 1 }
     }
   }

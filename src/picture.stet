@@ -7,6 +7,7 @@ import ./rect { Rect }
 // `basic` for one with 16. One with none shows just the paints that are ink, and `blame` as
 // shading.
 // No two of the 256 greens make a quiet check, so the grass there is all one.
+// `clear` is where nothing has been painted on a sheet, and is never shown.
 pub table Paint | rich: Color         | indexed: u8 | basic: Color  | is_ink: Bool {
   grass         | :rgb(52, 122, 48)   | 65          | :green        | false
   pale_grass    | :rgb(60, 133, 54)   | 65          | :green        | false
@@ -24,6 +25,7 @@ pub table Paint | rich: Color         | indexed: u8 | basic: Color  | is_ink: Bo
   white         | :rgb(255, 255, 250) | 231         | :numbered(15) | true
   black         | :rgb(24, 20, 20)    | 233         | :black        | false
   alarm         | :rgb(255, 40, 30)   | 196         | :numbered(9)  | true
+  clear         | :rgb(0, 0, 0)       | 16          | :black        | false
 }
 
 pub fn Paint.color(self, palette: ColorSupport) -> Color {
@@ -68,12 +70,18 @@ pub fn Picture.new(columns: Size, rows: Size, paint: Paint) -> Picture {
   Picture { width: columns, height: 2 * rows, pixels: List.filled(2 * columns * rows, paint) }
 }
 
+// Returns a picture of the same size with nothing on it. Painting something there tells which
+// pixels it takes.
+pub fn Picture.clear_sheet(self) -> Picture { Picture.new(@width, @height / 2, :clear) }
+
 pub fn Picture.at(self, x: Int, y: Int) -> Paint { @pixels[y * @width + x] }
 
 // Returns none off the picture.
 pub fn Picture.get(self, x: Int, y: Int) -> Paint? {
   if 0 <= x < @width and 0 <= y < @height { @at(x, y) } else { none }
 }
+
+pub fn Picture.is_painted(self, x: Int, y: Int) -> Bool { @get(x, y) is not none | some(:clear) }
 
 // Like everything that paints, this leaves out whatever is off the picture.
 pub fn Picture.set(edit self, x: Int, y: Int, paint: Paint) {

@@ -54,10 +54,10 @@ fn paint_paddock(edit picture: Picture, field: Field, app: App) {
   paint_rope(edit picture, field, app.game, field.stroke(), :rope)
 }
 
-// Returns a picture of just what's in front of the arrows, on plain grass. It has the goat in both
-// of her poses, so that the arrows stay still while she moves.
+// Returns a sheet with just what's in front of the arrows. It has the goat in both of her poses,
+// so that the arrows stay still while she moves.
 fn foreground(scene: Picture, field: Field, app: App) -> Picture {
-  var picture = Picture.new(scene.width, scene.height / 2, :grass)
+  var picture = scene.clear_sheet()
 
   // A plate mustn't hide which side of a post the rope passes.
   for contact in app.game.now.rope.contacts {
@@ -86,7 +86,7 @@ fn set_apart(edit picture: Picture, field: Field, app: App) {
   rope = app.game.now.rope
   for post in app.game.paddock.posts { set_post_apart(edit picture, field, rope, post) }
 
-  var goat = Picture.new(picture.width, picture.height / 2, :grass)
+  var goat = picture.clear_sheet()
   paint_goat(edit goat, field, app, app.beat)
   for y in field.inside.top..field.inside.bottom() {
     for x in field.inside.left..field.inside.right() {
@@ -101,9 +101,9 @@ fn set_apart(edit picture: Picture, field: Field, app: App) {
   }
 }
 
-// Returns whether a picture has anything but grass at a pixel, or at one of the eight around it.
-fn is_beside(picture: Picture, x: Int, y: Int) -> Bool {
-  [-1, 0, 1].any(dy => [-1, 0, 1].any(dx => picture.get(x + dx, y + dy) is not none | some(:grass)))
+// Returns whether a sheet is painted at a pixel, or at one of the eight around it.
+fn is_beside(sheet: Picture, x: Int, y: Int) -> Bool {
+  [-1, 0, 1].any(dy => [-1, 0, 1].any(dx => sheet.is_painted(x + dx, y + dy)))
 }
 
 // Turns the rope white, with red edges. The red goes under the posts, which are likely to blame.

@@ -68,10 +68,10 @@ fn is_coiled_on(rope: Rope, post: Square) -> Bool {
 // Expects the white middle of a red rope to show all along `line`, except where the goat covers it,
 // or the beads on a coiled stake do.
 fn Painting.expect_whole_rope(self, line: [Point], rope: Rope) {
-  var middle = Picture.new(@picture.width, @picture.height / 2, :grass)
+  var middle = @picture.clear_sheet()
   for i in 1..line.size { middle.line(line[i - 1], line[i], 1, :rope) }
-  middle.dot(@field.middle_of(rope.goat), 2 * @field.square_size(), :grass)
-  if is_coiled_on(rope, rope.stake) { middle.dot(@field.middle_of(rope.stake), 2, :grass) }
+  middle.dot(@field.middle_of(rope.goat), 2 * @field.square_size(), :clear)
+  if is_coiled_on(rope, rope.stake) { middle.dot(@field.middle_of(rope.stake), 2, :clear) }
   for y in 0..middle.height {
     for x in 0..middle.width {
       if middle.at(x, y) == :rope { expect @picture.at(x, y) == :white }
@@ -114,7 +114,7 @@ fn expect_refusal_shown(app: App, size: (Size, Size)) {
       scene.expect_whole_rope(line, rope)
 
       // The red follows the rope, and reaches back to the stake.
-      var near_rope = Picture.new(scene.picture.width, scene.picture.height / 2, :grass)
+      var near_rope = scene.picture.clear_sheet()
       for i in 1..line.size {
         near_rope.line(line[i - 1], line[i], field.square_size() / 2, :rope)
       }
@@ -267,7 +267,7 @@ test "the trophy doesn't hide a rope that's too short, even on a small screen" {
 }
 
 fn goat_alone(app: App, screen: Screen) -> Picture {
-  var goat = Picture.new(screen.width, screen.looks.size / screen.width / 2, :grass)
+  var goat = Picture.new(screen.width, screen.looks.size / screen.width / 2, :clear)
   paint_goat(edit goat, screen.field, app, app.beat)
   goat
 }
@@ -279,7 +279,7 @@ fn expect_goat_apart(app: App, screen: Screen, goat: Picture) {
   for (x, y) in screen.pixels_near(app.game.now.rope.goat, 1.2) {
     paint = goat.get(x, y) else continue
     if paint.is_ink and screen.at(x, y) != :ink { hidden += 1 }
-    if paint != :grass or screen.at(x, y) != :ink or not is_in(screen.field.inside, x, y) {
+    if paint != :clear or screen.at(x, y) != :ink or not is_in(screen.field.inside, x, y) {
       continue
     }
 
