@@ -1,5 +1,5 @@
 // Paints the posts and the stake, and a bead on them for each coil. A small square has too few
-// pixels to keep those apart from the rope, so there characters do some of the work.
+// pixels to keep beads apart from the rope, so there they're characters.
 import ./field { Field }
 import ./game { Game }
 import ./grid { Square }
@@ -42,20 +42,12 @@ pub fn room_for_post(field: Field, rope: Rope, post: Square) -> F64 {
   max(bare_room(field), (half - 0.5).hypot(half - 1.5) + gap)
 }
 
-// With no colors, a post would run together with whatever touches it. So this clears a gap around
-// it, and draws it again, as an outline if it's small.
-pub fn set_post_apart(edit picture: Picture, field: Field, rope: Rope, post: Square) {
+// Darkens the room that a post keeps to itself, and the post with it.
+pub fn darken_room_for_post(edit picture: Picture, field: Field, rope: Rope, post: Square) {
   middle = field.middle_of(post)
   picture.disc(middle, bare_room(field), :black)
   if has_tray(field, rope, post) {
     fill_tray(edit picture, middle, tray_half(field) + 1, :black)
-  }
-
-  if field.has_large_squares() { return paint_post(edit picture, field, rope, post) }
-
-  (column, row) = (nearest(middle.x) - 2, nearest(middle.y) / 2 - 1)
-  for i, text in if post == rope.stake { ["╔══╗", "╚══╝"] } else { ["╭──╮", "╰──╯"] } {
-    picture.post_glyphs.push(PostGlyphs { column, row: row + i, text, paint: :wood })
   }
 }
 

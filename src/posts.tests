@@ -4,26 +4,10 @@ import ./app { App }
 import ./eye { color_palettes, palettes }
 import ./grid { one_square }
 import ./layouts { paddocks }
+import ./painting { shows }
 import ./plays { every_coiled_lie, every_lie, every_look, play, played }
 import ./screen { Screen, random_size }
 import ./walks { at }
-
-test "with no colors, the post that holds the rope can be told from it, and the rope is above it" {
-  app = played(4, "UURRRRDDD" + each("", "D", "DH"))
-  (screen, post) = (Screen.new(app, (80, 24)), at(6, 2))
-  expect app.game.now.rope.goat == at(8, 4)
-  expect screen.shows_post(post) and app.game.paddock.posts.all(other => screen.shows_post(other))
-
-  (middle, own) = (screen.field.middle_of(post), screen.post_pixels(post))
-  expect screen.has_ink_toward(post, own, picture.Point { ..middle, y: middle.y - 1.0 })
-  expect not screen.has_ink_toward(post, own, picture.Point { ..middle, y: middle.y + 1.0 })
-}
-
-test "with no colors, the stake and the posts stand apart from a red rope that goes around one" {
-  app = played(5, "URRRRRRDDLLUURRR")
-  expect app.is_straining() and app.game.now.rope.goat == at(9, 2)
-  expect Screen.new(app, (80, 24)).shows_post(each(at(2, 3), at(5, 3), at(8, 3)))
-}
 
 // Lists the coils that can be counted on the screen, as in "2 on (5, 5)".
 fn coils_shown(app: App, size: (Size, Size), palette: ColorSupport) -> Text {
@@ -32,6 +16,22 @@ fn coils_shown(app: App, size: (Size, Size), palette: ColorSupport) -> Text {
     .filter(post => screen.beads_on(post) > 0)
     .map(post => "{screen.beads_on(post)} on ({post.x}, {post.y})")
     .join(" and ")
+}
+
+fn expect_coils_counted(start: App, size: (Size, Size), palette: ColorSupport) {
+  contacts = start.game.now.rope.contacts
+  for app in every_look(start) {
+    screen = Screen.new(app, size, palette)
+    for post in app.game.paddock.posts {
+      coils = contacts.filter(contact => contact.post == post).sum(contact => contact.coils)
+      expect screen.beads_on(post) == coils
+    }
+  }
+}
+
+test "a post still shows when a rope that's too short is coiled around it" {
+  app = played(5, "URRRDDLLUURRDDLLUURRDDRR")
+  expect app.is_straining() and shows(app, at(5, 3), :bark)
 }
 
 test "the coils on a post or the stake can be counted, and one that's undone is gone" {
@@ -78,17 +78,6 @@ test "the beads come at the top left, top right, bottom left and bottom right, a
     beads = screen.pixels_near(at(5, 3), 0.5)
       .filter(((x, y)) => y % 2 == 0 and screen.at(x, y) is :bead(_))
     expect beads == places[..coils]
-  }
-}
-
-fn expect_coils_counted(start: App, size: (Size, Size), palette: ColorSupport) {
-  contacts = start.game.now.rope.contacts
-  for app in every_look(start) {
-    screen = Screen.new(app, size, palette)
-    for post in app.game.paddock.posts {
-      coils = contacts.filter(contact => contact.post == post).sum(contact => contact.coils)
-      expect screen.beads_on(post) == coils
-    }
   }
 }
 

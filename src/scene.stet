@@ -7,8 +7,9 @@ import ./glows { paint_glows }
 import ./goat { paint_goat, paint_heart }
 import ./grid { Direction, Square, columns, rows }
 import ./ground { paint_clover, paint_ground, paint_square }
+import ./no_colors { set_apart }
 import ./picture { Picture, Point }
-import ./posts { paint_beads, paint_post, paint_posts, set_post_apart }
+import ./posts { paint_beads, paint_post, paint_posts }
 import ./rect { Rect }
 import ./rope_line { circle_around, paint_rope }
 import ./sprites
@@ -78,32 +79,6 @@ fn mark_refusal(edit picture: Picture, field: Field, app: App) {
   if app.mood is :stopped(:in_the_way(_), direction) {
     mark_obstacle(edit picture, field, app.game, direction)
   }
-}
-
-// With no colors, whatever touches runs together. So the posts are set apart from all that's behind
-// them, and the rope and the posts stop a pixel short of where the goat will be.
-fn set_apart(edit picture: Picture, field: Field, app: App) {
-  rope = app.game.now.rope
-  for post in app.game.paddock.posts { set_post_apart(edit picture, field, rope, post) }
-
-  var goat = picture.clear_sheet()
-  paint_goat(edit goat, field, app, app.beat)
-  for y in field.inside.top..field.inside.bottom() {
-    for x in field.inside.left..field.inside.right() {
-      is_cut = match picture.get(x, y) {
-        some(:rope | :bark | :wood | :iron) => true
-        some(:white | :alarm) => app.is_straining()
-        else => false
-      }
-
-      if is_cut and is_beside(goat, x, y) { picture.set(x, y, :black) }
-    }
-  }
-}
-
-// Returns whether a sheet is painted at a pixel, or at one of the eight around it.
-fn is_beside(sheet: Picture, x: Int, y: Int) -> Bool {
-  [-1, 0, 1].any(dy => [-1, 0, 1].any(dx => sheet.is_painted(x + dx, y + dy)))
 }
 
 // Turns the rope white, with red edges. The red goes under the posts, which are likely to blame.
