@@ -2,15 +2,14 @@
 import ./app { App }
 import ./arrows { paint_arrows }
 import ./field { Field }
-import ./game { Game }
 import ./glows { paint_glows }
 import ./goat { paint_goat, paint_heart }
-import ./grid { Direction, Square, columns, rows }
-import ./ground { paint_clover, paint_ground, paint_square }
+import ./grid { Square, columns, rows }
+import ./ground { paint_clover, paint_ground }
 import ./no_colors { set_apart }
 import ./picture { Picture, Point }
-import ./posts { paint_beads, paint_post, paint_posts }
-import ./rect { Rect }
+import ./posts { paint_beads, paint_posts }
+import ./refusal { paint_obstacle, paint_red_box, paint_red_edges, paint_white_rope }
 import ./rope_line { circle_around, paint_rope }
 import ./sprites
 
@@ -71,59 +70,19 @@ fn foreground(scene: Picture, field: Field, app: App) -> Picture {
   picture
 }
 
-// Whatever stopped the goat is marked in red and white. The two marks differ in shape, so that
-// they can be told apart without color. She can walk on in a finished paddock, so each paints
-// what it marks again, on top of the hearts and the trophy.
+// She can walk on in a finished paddock, so each mark paints what it marks again, on top of the
+// hearts and the trophy.
 fn mark_refusal(edit picture: Picture, field: Field, app: App) {
-  if app.is_straining() { mark_rope(edit picture, field, app.game) }
+  if app.is_straining() {
+    // The red goes under the posts, which are likely to blame.
+    paint_red_edges(edit picture, field, app.game)
+    paint_posts(edit picture, field, app.game)
+    paint_white_rope(edit picture, field, app.game)
+  }
+
   if app.mood is :stopped(:in_the_way(_), direction) {
-    mark_obstacle(edit picture, field, app.game, direction)
-  }
-}
-
-// Turns the rope white, with red edges. The red goes under the posts, which are likely to blame.
-fn mark_rope(edit picture: Picture, field: Field, game: Game) {
-  paint_rope(edit picture, field, game, field.stroke() + 2, :alarm)
-  paint_posts(edit picture, field, game)
-  paint_rope(edit picture, field, game, field.stroke(), :white)
-}
-
-// Puts a box around the square that the goat bumped into, or around that piece of the fence.
-fn mark_obstacle(edit picture: Picture, field: Field, game: Game, direction: Direction) {
-  thickness = field.stroke()
-  area = match game.now.rope.goat.neighbor(direction) {
-    some(square) => {
-      if game.is_finished() {
-        paint_square(edit picture, field, game.paddock, square)
-        if game.paddock.posts.has(square) { paint_post(edit picture, field, game.now.rope, square) }
-        paint_rope(edit picture, field, game, field.stroke(), :rope)
-      }
-
-      field.bounds_of(square)
-    }
-    none => {
-      // With no colors, the piece only stands out if there's a gap in the fence at each end.
-      (piece, gap) = (piece_of_fence(field, game.now.rope.goat, direction), 3 * thickness)
-      picture.fill(
-        if direction.dx == 0 { piece.grown(gap, 0) } else { piece.grown(0, gap) },
-        :black,
-      )
-      piece
-    }
-  }
-
-  picture.box(area, thickness, :white)
-  picture.box(area.grown(thickness, thickness), thickness, :alarm)
-}
-
-// Returns the piece of fence on one side of a square.
-fn piece_of_fence(field: Field, square: Square, side: Direction) -> Rect {
-  (bounds, thickness) = (field.bounds_of(square), field.fence_thickness)
-  match side {
-    :up => Rect { ..bounds, top: bounds.top - thickness, height: thickness }
-    :down => Rect { ..bounds, top: bounds.bottom(), height: thickness }
-    :left => Rect { ..bounds, left: bounds.left - thickness, width: thickness }
-    :right => Rect { ..bounds, left: bounds.right(), width: thickness }
+    if app.game.is_finished() { paint_obstacle(edit picture, field, app.game, direction) }
+    paint_red_box(edit picture, field, app.game.now.rope.goat, direction)
   }
 }
 
