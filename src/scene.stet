@@ -1,4 +1,4 @@
-// Paints the paddock, the rope and the goat.
+// Says what's in front of what, and paints the scene in that order.
 import ./app { App }
 import ./arrows { paint_arrows }
 import ./field { Field }
@@ -16,6 +16,26 @@ import ./sprites
 // The last paddock has nothing here, and neither she nor her rope can reach it.
 const trophy_square = Square { x: 11, y: 4 }
 
+// The scene, from back to front. A hint's arrows come after all of these, but keep off the layers
+// that are to be in front of them.
+pub table Layer  | is_in_front_of_arrows: Bool {
+  ground         | false  // with the fence and the ponds
+  glows          | false
+  clover         | false
+  posts          | false
+  rope           | false
+  celebration    | false  // the hearts and the trophy of a finished paddock
+  obstacle       | false  // She can walk on then, so what's in her way comes out in front of them.
+  red_edges      | true   // So does a rope that's too short.
+  posts_over_red | true   // They're likely to blame.
+  white_rope     | true
+  red_box        | true
+  heart          | false  // of a bite
+  gaps           | false  // around the posts and the goat, if there are no colors
+  beads          | false
+  goat           | true
+}
+
 // Returns a picture that covers this many of the terminal's cells.
 pub fn paint_scene(
   app: App,
@@ -25,69 +45,73 @@ pub fn paint_scene(
 ) -> Picture {
   var picture = Picture.new(cells_across, cells_down, :hedge)
   field = Field.fit(picture.width, picture.height, app.game.now.rope.goat)
-  paint_paddock(edit picture, field, app)
-  if app.is_celebrating() { celebrate(edit picture, field, app) }
-  if app.has_celebrated {
-    sprites.small_trophy.paint(edit picture, field.middle_of(trophy_square), field.square_size())
+  for layer in Layer.all {
+    if layer != :gaps or not has_colors { layer.paint(edit picture, field, app) }
   }
 
-  mark_refusal(edit picture, field, app)
-  if app.mood is :eating { paint_heart(edit picture, field, app) }
-  if not has_colors { set_apart(edit picture, field, app) }
-  for post in app.game.paddock.posts { paint_beads(edit picture, field, app.game.now.rope, post) }
-  paint_goat(edit picture, field, app, app.beat)
   if app.hint is some(hint) {
-    paint_arrows(edit picture, field, hint, app.game.now, foreground(picture, field, app))
+    paint_arrows(edit picture, field, hint, app.game.now, in_front_of_arrows(picture, field, app))
   }
 
   picture
 }
 
-fn paint_paddock(edit picture: Picture, field: Field, app: App) {
-  paint_ground(edit picture, field, app.game.paddock)
-  if app.hint is some(hint) {
-    paint_glows(edit picture, field, app.game, hint.leg.posts_to_blame)
+// Paints nothing if the layer has nothing to show just now.
+pub fn Layer.paint(self, edit picture: Picture, field: Field, app: App) {
+  game = app.game
+  match self {
+    :ground => paint_ground(edit picture, field, game.paddock)
+    :glows => if app.hint is some(hint) {
+      paint_glows(edit picture, field, game, hint.leg.posts_to_blame)
+    }
+    :clover => paint_clover(edit picture, field, game.now.clover)
+    :posts => paint_posts(edit picture, field, game)
+    :rope => paint_rope(edit picture, field, game, field.stroke(), :rope)
+    :celebration => paint_celebration(edit picture, field, app)
+    :obstacle => if game.is_finished() and app.mood is :stopped(:in_the_way(_), direction) {
+      paint_obstacle(edit picture, field, game, direction)
+    }
+    :red_edges => if app.is_straining() { paint_red_edges(edit picture, field, game) }
+    :posts_over_red => if app.is_straining() { paint_posts(edit picture, field, game) }
+    :white_rope => if app.is_straining() { paint_white_rope(edit picture, field, game) }
+    :red_box => if app.mood is :stopped(:in_the_way(_), direction) {
+      paint_red_box(edit picture, field, game.now.rope.goat, direction)
+    }
+    :heart => if app.mood is :eating { paint_heart(edit picture, field, app) }
+    :gaps => set_apart(edit picture, field, app)
+    :beads => for post in game.paddock.posts {
+      paint_beads(edit picture, field, game.now.rope, post)
+    }
+    :goat => paint_goat(edit picture, field, app, app.beat)
   }
-
-  paint_clover(edit picture, field, app.game.now.clover)
-  paint_posts(edit picture, field, app.game)
-  paint_rope(edit picture, field, app.game, field.stroke(), :rope)
 }
 
-// Returns a sheet with just what's in front of the arrows. It has the goat in both of her poses,
-// so that the arrows stay still while she moves.
-fn foreground(scene: Picture, field: Field, app: App) -> Picture {
-  var picture = scene.clear_sheet()
+// Returns a sheet with just what the arrows keep off.
+fn in_front_of_arrows(scene: Picture, field: Field, app: App) -> Picture {
+  var sheet = scene.clear_sheet()
 
   // A plate mustn't hide which side of a post the rope passes.
   for contact in app.game.now.rope.contacts {
     circle = circle_around(field, app.game.now.rope, contact.post)
-    picture.disc(circle.middle, circle.radius + F64(field.stroke()) / 2.0, :rope)
+    sheet.disc(circle.middle, circle.radius + F64(field.stroke()) / 2.0, :rope)
   }
 
-  mark_refusal(edit picture, field, app)
-  for beat in 0..2 { paint_goat(edit picture, field, app, beat) }
-  picture
+  for layer in Layer.all {
+    if layer.is_in_front_of_arrows { layer.paint(edit sheet, field, app) }
+  }
+
+  // It has her other pose too, so that the arrows stay still while she moves.
+  paint_goat(edit sheet, field, app, app.beat + 1)
+  sheet
 }
 
-// She can walk on in a finished paddock, so each mark paints what it marks again, on top of the
-// hearts and the trophy.
-fn mark_refusal(edit picture: Picture, field: Field, app: App) {
-  if app.is_straining() {
-    // The red goes under the posts, which are likely to blame.
-    paint_red_edges(edit picture, field, app.game)
-    paint_posts(edit picture, field, app.game)
-    paint_white_rope(edit picture, field, app.game)
+// Hearts rise all over a finished paddock. The last one has a trophy too, which shrinks and stays.
+fn paint_celebration(edit picture: Picture, field: Field, app: App) {
+  if app.has_celebrated {
+    sprites.small_trophy.paint(edit picture, field.middle_of(trophy_square), field.square_size())
   }
 
-  if app.mood is :stopped(:in_the_way(_), direction) {
-    if app.game.is_finished() { paint_obstacle(edit picture, field, app.game, direction) }
-    paint_red_box(edit picture, field, app.game.now.rope.goat, direction)
-  }
-}
-
-// Hearts rise all over a finished paddock, and the last one has a trophy too.
-fn celebrate(edit picture: Picture, field: Field, app: App) {
+  if not app.is_celebrating() { return }
   for x in 0..columns {
     height = (app.beat + 5 * x) % (2 * rows)
     middle = field.locate(Point { x: F64(x), y: F64(rows - 1) - F64(height) / 2.0 })

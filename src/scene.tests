@@ -61,9 +61,11 @@ test "after the celebration, the trophy has one square to itself, however the ro
 
     // But for the trophy, the scene is just the paddock, the refusal and the goat.
     var bare = Picture.new(scene.picture.width, scene.picture.height / 2, :hedge)
-    paint_paddock(edit bare, scene.field, refused)
-    mark_refusal(edit bare, scene.field, refused)
-    paint_goat(edit bare, scene.field, refused, refused.beat)
+    for layer in Layer.all {
+      if layer is :celebration | :heart | :gaps | :beads { continue }
+      layer.paint(edit bare, scene.field, refused)
+    }
+
     bounds = scene.field.bounds_of(at(11, 4))
     for y in 0..bare.height {
       for x in 0..bare.width {
