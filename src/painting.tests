@@ -1,10 +1,11 @@
 // Reads the paints of a scene's picture. For what a terminal makes of them, see src/screen.tests.
 import ./app { App }
 import ./field { Field }
-import ./grid { Square }
+import ./grid { Square, columns, rows }
 import ./picture { Paint, Picture }
 import ./rect { Rect }
 import ./scene { paint_scene }
+import ./walks { at }
 
 // A scene that's painted in color, and where its squares are.
 pub data Painting { picture: Picture, field: Field }
@@ -83,4 +84,25 @@ pub fn Painting.expect_glows(self, blamed: [Square]) {
   }
 
   expect shaded_cells.all(count => count >= 8)
+}
+
+pub fn expect_squares_as_they_are(app: App, size: (Size, Size)) {
+  scene = Painting.new(app, size)
+  (paddock, now) = (app.game.paddock, app.game.now)
+  for y in 0..rows {
+    for x in 0..columns {
+      square = at(x, y)
+      expect (scene.pixels_of(:white, square) > 0) == (square == now.rope.goat)
+      if square == now.rope.goat { continue }
+
+      // Ripples are all that a terminal with no colors shows of a pond.
+      expect (scene.pixels_of(:water, square) > 0) == paddock.ponds.has(square)
+      expect (scene.pixels_of(:ripple, square) > 0) == paddock.ponds.has(square)
+      expect (scene.pixels_of(:leaf, square) > 0) == now.clover.has(square)
+      expect (scene.pixels_of(:iron, square) > 0) == (square == now.rope.stake)
+      if square != now.rope.stake {
+        expect (scene.pixels_of(:bark, square) > 0) == paddock.posts.has(square)
+      }
+    }
+  }
 }

@@ -1,20 +1,16 @@
 // Says what's in front of what, and paints the scene in that order.
 import ./app { App }
 import ./arrows { paint_arrows }
+import ./celebration { paint_celebration }
 import ./field { Field }
 import ./glows { paint_glows }
 import ./goat { paint_goat, paint_heart }
-import ./grid { Square, columns, rows }
 import ./ground { paint_clover, paint_ground }
 import ./no_colors { set_apart }
-import ./picture { Picture, Point }
+import ./picture { Picture }
 import ./posts { paint_beads, paint_posts }
 import ./refusal { paint_obstacle, paint_red_box, paint_red_edges, paint_white_rope }
 import ./rope_line { circle_around, paint_rope }
-import ./sprites
-
-// The last paddock has nothing here, and neither she nor her rope can reach it.
-const trophy_square = Square { x: 11, y: 4 }
 
 // The scene, from back to front. A hint's arrows come after all of these, but keep off the layers
 // that are to be in front of them.
@@ -103,23 +99,4 @@ fn in_front_of_arrows(scene: Picture, field: Field, app: App) -> Picture {
   // It has her other pose too, so that the arrows stay still while she moves.
   paint_goat(edit sheet, field, app, app.beat + 1)
   sheet
-}
-
-// Hearts rise all over a finished paddock. The last one has a trophy too, which shrinks and stays.
-fn paint_celebration(edit picture: Picture, field: Field, app: App) {
-  if app.has_celebrated {
-    sprites.small_trophy.paint(edit picture, field.middle_of(trophy_square), field.square_size())
-  }
-
-  if not app.is_celebrating() { return }
-  for x in 0..columns {
-    height = (app.beat + 5 * x) % (2 * rows)
-    middle = field.locate(Point { x: F64(x), y: F64(rows - 1) - F64(height) / 2.0 })
-    sprites.heart.paint(edit picture, middle, field.square_size())
-  }
-
-  if app.is_in_last_paddock() {
-    middle = Point { x: F64(picture.width) / 2.0, y: F64(picture.height) / 2.0 }
-    sprites.trophy.paint(edit picture, middle, 3 * field.square_size())
-  }
 }
