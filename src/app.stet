@@ -1,5 +1,5 @@
 // The game that's being played, and how the goat looks. This module knows nothing about the screen.
-import ./game { Game, Refusal }
+import ./game { Game, Position, Refusal, is_allowed }
 import ./grid { Direction }
 import ./hint { Hint, first_arrow_count, next_leg }
 import ./layouts { paddocks }
@@ -9,6 +9,9 @@ pub type Mood = calm | eating | stopped(Refusal, Direction)
 
 pub type PaddockIndex = Int where 0 <= it < paddocks.size
 
+// All that taking back a step puts as it was.
+pub data Snapshot { position: Position, faces_left: Bool, hint: Hint? }
+
 pub type App {
   pub readonly paddock_index: PaddockIndex,
   pub readonly game: Game,
@@ -17,14 +20,13 @@ pub type App {
   pub readonly beat: Size = 0,  // how many frames of animation have passed since the last step
   pub readonly has_celebrated: Bool = false,  // only the last paddock stays after that
   pub readonly hint: Hint? = none,
-  faced_left: List<Bool> = [],   // before each step that can be taken back
-  past_hints: List<Hint?> = [],  // likewise
+  pub readonly past: List<Snapshot> = [],  // from before each step that can be taken back
 
   // The paddocks that were finished when she left or restarted them. Until then, the last bite can
   // still be taken back.
   finished_earlier: Set<PaddockIndex> = Set(),
 }
-  claim @game.paddock == paddocks[@paddock_index] and @faced_left.size == @game.past.size
+  claim @game.paddock == paddocks[@paddock_index]
   claim if @has_celebrated { @game.is_finished() }
 
   // A refusal that's on the screen is true of where she stands now.
@@ -32,15 +34,22 @@ pub type App {
 
   // So is a hint, however many steps are taken back.
   claim if @hint is some(hint) { hint.is_right_for(@game.paddock, @game.now) }
-  claim @past_hints.size == @game.past.size and every i in 0..@past_hints.size {
-    if @past_hints[i] is some(hint) { hint.is_right_for(@game.paddock, @game.past[i]) }
+  claim every earlier in @past {
+    if earlier.hint is some(hint) { hint.is_right_for(@game.paddock, earlier.position) }
   }
+
+  // Taking back a step never puts her where she may not be.
+  claim every earlier in @past { is_allowed(@game.paddock, earlier.position.rope) }
+
+fn App.snapshot(self) -> Snapshot {
+  Snapshot { position: @game.now, faces_left: @faces_left, hint: @hint }
+}
 
 // Nothing has happened yet in this paddock.
 spec fn App.is_fresh(self) -> Bool {
   @game.now.rope == @game.paddock.first_rope
     and @game.now.clover == @game.paddock.clover
-    and @game.past.is_empty()
+    and @past.is_empty()
     and @mood == :calm
     and @hint is none
 }
@@ -85,6 +94,10 @@ pub fn App.walk(edit self, direction: Direction) {
       and @mood == if before.now.clover.has(@game.now.rope.goat) { Mood.eating } else { Mood.calm }
   }
 
+  // A step can be taken back, unless it was refused.
+  claim @past
+    == if @mood is :stopped(_, _) { old @past } else { old @past + [(old self).snapshot()] }
+
   // She turns toward a step to either side, even one that's refused.
   claim @faces_left == if direction.dx == 0 { old @faces_left } else { direction.dx < 0 }
 
@@ -105,10 +118,10 @@ pub fn App.walk(edit self, direction: Direction) {
         or (index == @paddock_index and @game.now.clover.size == 0))
   }
 
+  snapshot = @snapshot()
   outcome = @game.step(direction)
   if outcome is not :refused(_) {
-    @faced_left.push(@faces_left)
-    @past_hints.push(@hint)
+    @past.push(snapshot)
     @hint = hint_after_step(@hint, direction, @game)
   }
 
@@ -158,18 +171,21 @@ pub fn App.ask_for_hint(edit self) {
 
 pub fn App.undo(edit self) {
   claim @paddock_index == old @paddock_index and @mood == :calm
-  claim if (old @game).past.is_empty() {
-    @game == old @game and @hint == old @hint
+  claim if (old @past).is_empty() {
+    @game == old @game and @hint == old @hint and @past.is_empty()
   } else {
-    @game.past + [@game.now] == (old @game).past
+    @past + [@snapshot()] == old @past
   }
 
   // It changes no other paddock's dot, nor one that was filled on an earlier visit.
   claim @finished_earlier == old @finished_earlier
 
-  @game.undo()
-  if @faced_left.pop() is some(faced_left) { @faces_left = faced_left }
-  if @past_hints.pop() is some(hint) { @hint = hint }
+  if @past.pop() is some(earlier) {
+    @game.go_back_to(earlier.position)
+    @faces_left = earlier.faces_left
+    @hint = earlier.hint
+  }
+
   if not @game.is_finished() { @has_celebrated = false }
   @mood = :calm
 }

@@ -50,7 +50,7 @@ fn explore(paddock: Paddock) -> List<Place> {
         waiting.push_back((to, game))
       }
 
-      game.undo()
+      game.go_back_to(before.now)
     }
   }
 

@@ -11,7 +11,7 @@ pub type Outcome = walked | ate | refused(Refusal)
 // All that a step can change.
 pub data Position { rope: Rope, clover: List<Square> }
 
-spec fn is_allowed(paddock: Paddock, rope: Rope) -> Bool {
+pub spec fn is_allowed(paddock: Paddock, rope: Rope) -> Bool {
   rope.length() <= paddock.rope_length * one_square
     and not paddock.posts.has(rope.goat)
     and not paddock.ponds.has(rope.goat)
@@ -19,18 +19,13 @@ spec fn is_allowed(paddock: Paddock, rope: Rope) -> Bool {
     and lies_among(rope, paddock.posts)
 }
 
-pub type Game {
-  pub readonly paddock: Paddock,
-  pub readonly now: Position,
-  pub readonly past: List<Position>,
-}
+pub type Game { pub readonly paddock: Paddock, pub readonly now: Position }
   // The goat is never beyond her rope, on a post or in a pond, and the rope never runs through a
   // post, however many steps are taken back.
   claim is_allowed(@paddock, @now.rope)
-  claim every position in @past { is_allowed(@paddock, position.rope) }
 
 pub fn Game.new(paddock: Paddock) -> Game {
-  claim result.paddock == paddock and result.past.is_empty()
+  claim result.paddock == paddock
   claim result.now.rope == paddock.first_rope and result.now.clover == paddock.clover
 
   rope = paddock.first_rope
@@ -40,7 +35,7 @@ pub fn Game.new(paddock: Paddock) -> Game {
     panic("the goat can't start there")
   }
 
-  Game { paddock, now: Position { rope, clover: paddock.clover }, past: [] }
+  Game { paddock, now: Position { rope, clover: paddock.clover } }
 }
 
 // Returns how much rope is left, in millionths of a square.
@@ -78,7 +73,6 @@ pub spec fn Game.is_one_step_on(self, before: Game, direction: Direction) -> Boo
     and before.now.rope.goat.neighbor(direction) == @now.rope.goat
     and is_real_step(@paddock.posts, before.now.rope, @now.rope)
     and @now.clover == before.now.clover.filter(patch => patch != @now.rope.goat)
-    and @past == before.past + [before.now]
 }
 
 // Returns the rope after a step, or fails with the reason that the goat can't take it.
@@ -117,31 +111,27 @@ pub fn Game.step(edit self, direction: Direction) -> Outcome {
   // A refused step changes nothing. Any other moves her one square, and she eats just what's there.
   claim @paddock == old @paddock
   claim if result is :refused(_) {
-    @now == old @now and @past == old @past
+    @now == old @now
   } else {
     next == @now.rope.goat
       and @now.rope == (old @now).rope.pulled_to(@now.rope.goat, @paddock.posts)
       and @now.clover == (old @now).clover.filter(patch => patch != @now.rope.goat)
-      and @past == old @past + [old @now]
   }
 
   rope = rope_after_step(@paddock, @now.rope, direction) catch refusal { return :refused(refusal) }
   eats = @now.clover.has(rope.goat)
   clover = @now.clover.filter(patch => patch != rope.goat)
-  @past.push(replace(edit @now, Position { rope, clover }))
+  @now = Position { rope, clover }
   if eats { :ate } else { :walked }
 }
 
-// Takes back the last step, if there is one.
-pub fn Game.undo(edit self) {
-  claim @paddock == old @paddock
-  claim if (old @past).is_empty() {
-    @now == old @now and @past.is_empty()
-  } else {
-    @past + [@now] == old @past
-  }
+// Takes back the steps since an earlier position.
+pub fn Game.go_back_to(edit self, take position: Position) {
+  proved require is_allowed(@paddock, position.rope)
 
-  @now = @past.pop() else return
+  claim @paddock == old @paddock and @now == old position
+
+  @now = position
 }
 
 // Taking back a step puts everything as it was.
@@ -149,7 +139,7 @@ pub fn undo_restores_all(game: Game, direction: Direction) -> Bool {
   claim result
 
   var trial = copy game
-  if trial.step(direction) is not :refused(_) { trial.undo() }
+  if trial.step(direction) is not :refused(_) { trial.go_back_to(game.now) }
   trial == game
 }
 

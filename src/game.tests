@@ -49,11 +49,11 @@ test "the rope passes over water" { expect after("RDD").now.rope.contacts.is_emp
 test "taking back a step brings back the clover that she ate" {
   var game = after("U")
   expect game.now.clover == [at(6, 3)]
-  game.undo()
+  game.go_back_to(after("").now)
   expect game == after("")
 }
 
-test "every step can be taken back, and then nothing more" (walk: List<Direction>) {
+test "every step can be taken back" (walk: List<Direction>) {
   var game = Game.new(yard), earlier = List<Game>()
   for direction in walk {
     before = copy game
@@ -61,11 +61,10 @@ test "every step can be taken back, and then nothing more" (walk: List<Direction
   }
 
   for before in reverse earlier {
-    game.undo()
+    game.go_back_to(before.now)
     expect game == before
   }
 
-  game.undo()
   expect game == Game.new(yard)
 }
 

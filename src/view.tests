@@ -287,6 +287,7 @@ test "a dot stays filled when she skips on, comes back, restarts and finishes ag
   var player = Player.new()
   expect player.dots_after(arrows("URRDRR") + "n") == "●[○]○○○○○○○○"
   expect player.dots_after("p") == "[●]○○○○○○○○○" and player.app.game == App.new().game
+  expect player.app.past.is_empty()
   for keys in [arrows("U"), "r", arrows("URRDRR")] {
     expect player.dots_after(keys) == "[●]○○○○○○○○○"
   }
@@ -299,6 +300,7 @@ test "finishing a later paddock fills none of the dots before it" {
   expect player.dots_after("nnn" + arrows("UURRRRLLLDDDDRRR")) == "○○○[●]○○○○○○"
   player.session.advance(3s)
   expect player.dots_after("") == "○○○●[○]○○○○○" and player.app.game == played(5, "").game
+  expect player.app.past.is_empty()
 }
 
 test "following the hints fills a dot too, and the last paddock alone still gets the trophy" {
