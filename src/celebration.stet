@@ -1,12 +1,10 @@
 // Paints the hearts and the trophy of a finished paddock.
 import ./app { App }
 import ./field { Field }
-import ./grid { Square, columns, rows }
+import ./grid { columns, rows }
+import ./layouts { trophy_square }
 import ./picture { Picture, Point }
 import ./sprites
-
-// The last paddock has nothing here, and neither she nor her rope can reach it.
-const trophy_square = Square { x: 11, y: 4 }
 
 // Hearts rise all over a finished paddock. The last one has a trophy too, which shrinks and stays.
 pub fn paint_celebration(edit picture: Picture, field: Field, app: App) {

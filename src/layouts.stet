@@ -1,6 +1,20 @@
-// The paddocks, from easiest to hardest. Each has its rope's length in squares, and its picture.
+// The paddocks, from easiest to hardest.
+//
+// Each has to have two or three patches of clover, and a way to finish. Each after the first has to
+// be a puzzle, as NOTES.md says. The painting sets two more limits, which are the constants below.
+// src/layouts.tests tries every paddock against both.
+import ./grid { Square }
 import ./paddock { Paddock }
 
+// No rope may be long enough for more full coils than this on one post, or on the stake. There's no
+// room for another bead, and painting it would panic.
+pub const max_coils = 4
+
+// The small trophy stays here, so the last paddock has to have bare grass on this square, where
+// neither the goat nor her rope can reach.
+pub const trophy_square = Square { x: 11, y: 4 }
+
+// Each has its rope's length in squares, and its picture, which `Paddock.from_picture` explains.
 pub const paddocks: List<Paddock> = [
   // Walking, eating, and how far a rope goes.
   Paddock.from_picture(5, """

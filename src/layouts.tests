@@ -1,8 +1,10 @@
+import ./app { App }
 import ./game { Game, rope_after_step }
-import ./grid { Direction, Square }
-import ./plays { played }
+import ./grid { Direction }
+import ./plays { every_lie, played }
 import ./real_rope { Route }
 import ./rope { Rope }
+import ./rope_line { trace_rope }
 import ./solver { shortest_walk, shortest_wrong_walk }
 import ./walks { at, steps }
 
@@ -24,6 +26,44 @@ test "every paddock has a few patches of clover" {
 test "each paddock takes a few more steps than the last" {
   expect paddocks.map(paddock => shortest_walk(paddock).size)
     == [6, 8, 11, 16, 19, 26, 29, 33, 37, 42]
+}
+
+// Returns the most coils that the rope can have on any one post.
+fn most_coils(start: App) -> Int {
+  var most = 0
+  for app in every_lie(start) {
+    for post in app.game.paddock.posts {
+      contacts = app.game.now.rope.contacts.filter(contact => contact.post == post)
+      most = max(most, contacts.sum(contact => contact.coils))
+    }
+  }
+
+  most
+}
+
+test "no paddock's rope can make more coils on a post than there's room for beads" {
+  expect most_coils(App.new(each(0..paddocks.size))) <= max_coils
+}
+
+// The fifth paddock is at the limit, which shows that the test above finds coils.
+expect most_coils(played(5, "")) == 4
+
+test "the last paddock leaves the trophy's square bare, and out of the rope's reach" {
+  start = played(paddocks.size, "")
+  paddock = start.game.paddock
+  expect not (paddock.posts + paddock.ponds + paddock.clover).has(trophy_square)
+
+  // The rope's line ends at the goat. It's tried at every twentieth of each stretch.
+  (x, y) = (F64(trophy_square.x), F64(trophy_square.y))
+  for app in every_lie(start) {
+    line = trace_rope(app.game.now.rope, paddock.posts)
+    for i in 1..line.size {
+      for twentieths in 0..=20 {
+        point = line[i - 1].toward(line[i], F64(twentieths) / 20.0)
+        expect max((point.x - x).abs(), (point.y - y).abs()) > 0.5
+      }
+    }
+  }
 }
 
 // Going a long way around would use up any rope, so a wrong way only counts if a child might try

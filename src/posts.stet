@@ -3,6 +3,7 @@
 import ./field { Field }
 import ./game { Game }
 import ./grid { Square }
+import ./layouts { max_coils }
 import ./picture { Paint, Picture, Point, PostGlyphs, nearest }
 import ./rect { Rect }
 import ./rope { Rope }
@@ -15,8 +16,8 @@ const post_radius = 0.27
 const gap = 1.5
 const outline_gap = 0.6
 
-// The places that the beads take in turn, as on a die. No rope is long enough for a fifth coil.
-const bead_places = [(0, 0), (1, 0), (0, 1), (1, 1)]
+// The places that the beads take in turn, as on a die.
+const bead_places: [(Int, Int); max_coils] = [(0, 0), (1, 0), (0, 1), (1, 1)]
 
 pub fn paint_posts(edit picture: Picture, field: Field, game: Game) {
   for post in game.paddock.posts { paint_post(edit picture, field, game.now.rope, post) }
