@@ -10,7 +10,7 @@ import ./walks { at }
 // A scene that's painted in color, and where its squares are.
 pub data Painting { picture: Picture, field: Field }
 
-// Like every size in the tests, this is the terminal's. The bar and the key help take two rows.
+// The size is the terminal's, as it is for a Screen. The bar and the key help take two rows.
 pub fn Painting.new(app: App, size: (Size, Size) = (80, 24)) -> Painting {
   picture = paint_scene(app, size.0, size.1 - 2)
   Painting { field: Field.fit(picture.width, picture.height, app.game.now.rope.goat), picture }
