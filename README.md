@@ -48,7 +48,8 @@ The proofs are about what the game works out, and not about how it reads keys, k
 - The rope lies as a separate model of a real rope says, after every step that the ten paddocks allow.
 - Every paddock can be finished, and each after the first has clover that she misses by passing a post on the wrong side.
 - From every position in the ten paddocks, a hint takes the shortest way, stops at the next bite and marks the right posts. The slowest one shows within a tenth of a second.
-- The screen shows the posts, their beads, the hints and the reason for a refusal. At 80 by 24 that's tried for every way that the rope can lie, and at other sizes for a sample.
+- All through each paddock's solution, the goat, the posts, the ponds and the clover are drawn in the right squares.
+- The screen shows the beads, the hints and the reason for a refusal, and with no colors each post stands apart. At 80 by 24 that's tried for every way that the rope can lie, and at other sizes for a sample.
 - The game can be made out with many colors, few or none. That goes by xterm's colors, which a terminal's theme may change.
 - The keys, the timers, the dots and the bar work as this page says, in set cases and in random play.
 
